@@ -1,0 +1,9 @@
+// Places on a map.
+
+// The place of one character, counted from 0 at the top left.
+pub data Cell { row: Int, column: Int }
+
+pub Cell is Ordered
+
+// Says where the cell is as a text editor would, counting from 1.
+pub fn Cell.place(self) -> Text { "line {@row + 1}, column {@column + 1}" }

@@ -1,0 +1,35 @@
+// The command line. Only this module reads and prints.
+import cli
+import io
+import system
+import ./problems { BadMap }
+import ./sheet
+
+// Reads a dog agility map.
+data Options { file: cli.File? }
+
+Options is cli.Cli { file as "FILE" }
+
+// Reads standard input if there's no file.
+fn read_input(file: cli.File?) -> List<u8> { io.reader_or_stdin(file?.path()).read_all() }
+
+// Prints the message on standard error, with any control characters escaped, and returns the code.
+fn report_error(exit_code: u8, message: Str) -> u8 {
+  io.report(exit_code, "agility: {system.unquoted_line(message)}")
+}
+
+fn main() -> u8 {
+  options = cli.read<Options>("agility") catch e { return cli.report(e) }
+  input = read_input(options.file) catch e { return report_error(2, "{e}") }
+  text = input.utf8() else return report_error(2, "the map isn't UTF-8 text")
+  output = sheet.read(text).text() catch BadMap(bad) {
+    for problem in bad.problems { _ = report_error(1, problem.message()) }
+    return 1
+  }
+
+  io.with_stdout(print => print(output)) catch e {
+    return report_error(3, "the output is incomplete: {e.text()}")
+  }
+
+  0
+}

@@ -1,0 +1,30 @@
+// These tests run the real main on a simulated machine.
+import server/scenarios { CommandResult, run_command, write_file }
+
+fn with_tool(scene: fn()) {
+  scenarios.run(main, autostart: false, files: [("course", "1 |\n")], scene)
+}
+
+test "a map comes from a file or from standard input" with scenarios {
+  with_tool(() => {
+    expect run_command("course") == CommandResult { stdout: "1 |\n" }
+    expect run_command("", input: "1 |") == CommandResult { stdout: "1 |\n" }
+  })
+}
+
+test "a mistake in the map exits with 1" with scenarios {
+  with_tool(() => {
+    stderr = "agility: line 1, column 2: a tab has no fixed width, so use spaces\n"
+    expect run_command("", input: "1\t|") == CommandResult { exit_code: 1, stderr }
+  })
+}
+
+test "input that can't be read exits with 2" with scenarios {
+  with_tool(() => {
+    expect run_command("x")
+      == CommandResult { exit_code: 2, stderr: "agility: \"x\": no such file or folder\n" }
+    write_file("latin1", concat(["; ", [0xE5]]))
+    expect run_command("latin1")
+      == CommandResult { exit_code: 2, stderr: "agility: the map isn't UTF-8 text\n" }
+  })
+}

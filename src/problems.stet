@@ -1,0 +1,35 @@
+// The mistakes that a map can have, and how each is explained to its author.
+import ./geometry { Cell }
+
+pub type Mistake = unknown_character(Char) | bad_number(Text)
+
+// A mistake in the map as a whole has no cell.
+pub data Problem { cell: Cell?, mistake: Mistake }
+
+// Each stage of reading a map fails with all the problems that it found, in reading order.
+pub data BadMap { problems: List<Problem> }
+
+pub fn fail_if_any(problems: [Problem]) {
+  claim fails == (problems.size > 0)
+
+  if problems.size > 0 {
+    fail BadMap {
+      problems: problems.sorted_by(problem => problem.cell else Cell { row: -1, column: 0 }),
+    }
+  }
+}
+
+pub fn Problem.message(self) -> Text {
+  explanation = explain(@mistake)
+  if @cell is some(cell) { "{cell.place()}: {explanation}" } else { explanation }
+}
+
+fn explain(mistake: Mistake) -> Text {
+  match mistake {
+    :unknown_character('\t') => "a tab has no fixed width, so use spaces"
+    :unknown_character(character) => {
+      "'{character}' (U+{Int(character).hex(4).upper_ascii()}) isn't a map symbol; a note's line begins with ;"
+    }
+    :bad_number(text) => "'{text}' isn't an obstacle's number, such as 3, or a list, such as 3,7"
+  }
+}

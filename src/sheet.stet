@@ -1,0 +1,118 @@
+// A map as it was typed: its symbols, numbers and notes, before any of them has a meaning.
+import ./geometry { Cell }
+import ./problems { Problem, fail_if_any }
+
+pub table Symbol | character: Char {
+  ground         | '.'
+  level_bar      | '-'
+  upright_bar    | '|'
+  rising_bar     | '/'
+  falling_bar    | '\\'
+  tunnel         | 'o'
+  ramp           | '#'
+}
+
+// A number such as `12`, or several that share a place, such as `3,7`. `start` is its left end.
+pub data Label { start: Cell, text: Text, numbers: List<Int> }
+
+// `notes` holds the lines that begin with a semicolon, by row.
+pub data Sheet { symbols: Map<Cell, Symbol>, labels: List<Label>, notes: Map<Int, Text> }
+
+pub fn Label.last_column(self) -> Int { @start.column + @text.size - 1 }
+
+pub fn read(text: Str) -> Sheet {
+  var sheet = Sheet { symbols: Map(), labels: [], notes: Map() }, problems = List<Problem>()
+  for row, line in text.trim_prefix("\u{FEFF}").lines() {
+    if line.trim_start().starts_with(";") {
+      sheet.notes[row] = line
+    } else {
+      sheet.read_row(row, line.char_list(), edit problems)
+    }
+  }
+
+  fail_if_any(problems)
+  sheet
+}
+
+fn Sheet.read_row(edit self, row: Int, characters: [Char], edit problems: List<Problem>) {
+  var column = 0
+  for run in characters.chunks_by(is_in_label) {
+    start = Cell { row, column }
+    column += run.size
+
+    if is_in_label(run[0]) {
+      var text = ""
+      for character in run { text.push_char(character) }
+      match parse_numbers(text) {
+        some(numbers) => @labels.push(Label { start, text, numbers })
+        none => problems.push(Problem { cell: start, mistake: :bad_number(text) })
+      }
+
+      continue
+    }
+
+    for offset, character in run {
+      cell = Cell { row, column: start.column + offset }
+      if Symbol.all.first_where(symbol => symbol.character == character) is some(symbol) {
+        @symbols[cell] = symbol
+      } else if not is_blank(character) {
+        problems.push(Problem { cell, mistake: :unknown_character(character) })
+      }
+    }
+  }
+}
+
+fn is_in_label(character: Char) -> Bool { character is '0'..='9' | ',' }
+
+// Mail and chat programs turn runs of spaces into no-break spaces.
+fn is_blank(character: Char) -> Bool { character is ' ' | '\u{A0}' }
+
+fn parse_numbers(text: Str) -> List<Int>? {
+  var numbers = List<Int>()
+  for digits in text.split(',') {
+    number = try digits.to_int()
+    if number < 1 { return none }
+    numbers.push(number)
+  }
+
+  numbers
+}
+
+// Returns the character in each cell that holds a symbol or a part of a label.
+pub fn Sheet.characters(self) -> Map<Cell, Char> {
+  var characters = Map<Cell, Char>()
+  for cell, symbol in @symbols { characters[cell] = symbol.character }
+  for label in @labels {
+    for offset, character in label.text.char_list() {
+      characters[Cell { ..label.start, column: label.start.column + offset }] = character
+    }
+  }
+
+  characters
+}
+
+// Lays characters out as lines, by row, with `left` as the first column. Empty rows are left out.
+pub fn lay_out(characters: Map<Cell, Char>, left: Int) -> Map<Int, Text> {
+  var lines = Map<Int, Text>()
+  for cells in characters.keys().sorted().chunks_by(cell => cell.row) {
+    var line = "", column = left
+    for cell in cells {
+      line.add(" ".repeat(cell.column - column))
+      line.push_char(characters[cell])
+      column = cell.column + 1
+    }
+
+    lines[cells[0].row] = line
+  }
+
+  lines
+}
+
+// Returns text that reads back as this sheet.
+pub fn Sheet.text(self) -> Text {
+  var lines = lay_out(@characters(), left: 0), text = ""
+  for row, note in @notes { lines[row] = note }
+  last_row = lines.keys().max() else return ""
+  for row in 0..=last_row { text.add("{lines.get(row) else ""}\n") }
+  text
+}

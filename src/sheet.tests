@@ -1,0 +1,34 @@
+import ./problems { BadMap }
+
+fn messages(text: Str) -> List<Text> {
+  _ = read(text) catch BadMap(bad) { return bad.problems.map(problem => problem.message()) }
+  []
+}
+
+test "symbols, labels and notes keep their places" {
+  text = "; Tisdagsträning\n\n 12 |  3,7\n. oo#\n"
+  sheet = read(text)
+  expect sheet.labels == [
+    Label { start: Cell { row: 2, column: 1 }, text: "12", numbers: [12] },
+    Label { start: Cell { row: 2, column: 7 }, text: "3,7", numbers: [3, 7] },
+  ]
+  expect sheet.symbols.get(Cell { row: 2, column: 4 }) == :upright_bar
+  expect sheet.symbols.size == 5
+  expect sheet.text() == text
+}
+
+test "a map survives Windows and e-mail" {
+  expect read("\u{FEFF}; å\r\n1\u{A0}| \r\n").text() == "; å\n1 |\n"
+}
+
+test "every stray character is reported, in columns of characters" {
+  expect messages("å\t|\n 1,") == [
+    "line 1, column 1: 'å' (U+00E5) isn't a map symbol; a note's line begins with ;",
+    "line 1, column 2: a tab has no fixed width, so use spaces",
+    "line 2, column 2: '1,' isn't an obstacle's number, such as 3, or a list, such as 3,7",
+  ]
+}
+
+test "a number is a whole number from 1" {
+  expect messages(each("0", ",", "1,,2", ",1", "2,0", "99999999999999999999")).size == 1
+}
