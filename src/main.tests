@@ -7,24 +7,24 @@ fn with_tool(scene: fn()) {
 
 test "a map comes from a file or from standard input" with scenarios {
   with_tool(() => {
-    expect run_command("course") == CommandResult { stdout: "1 |\n" }
-    expect run_command("", input: "1 |") == CommandResult { stdout: "1 |\n" }
+    expect run_command("mirror course") == CommandResult { stdout: "| 1\n" }
+    expect run_command("mirror", input: "1 |") == CommandResult { stdout: "| 1\n" }
   })
 }
 
 test "a mistake in the map exits with 1" with scenarios {
   with_tool(() => {
     stderr = "agility: line 1, column 2: a tab has no fixed width, so use spaces\n"
-    expect run_command("", input: "1\t|") == CommandResult { exit_code: 1, stderr }
+    expect run_command("mirror", input: "1\t|") == CommandResult { exit_code: 1, stderr }
   })
 }
 
 test "input that can't be read exits with 2" with scenarios {
   with_tool(() => {
-    expect run_command("x")
+    expect run_command("mirror x")
       == CommandResult { exit_code: 2, stderr: "agility: \"x\": no such file or folder\n" }
     write_file("latin1", concat(["; ", [0xE5]]))
-    expect run_command("latin1")
+    expect run_command("mirror latin1")
       == CommandResult { exit_code: 2, stderr: "agility: the map isn't UTF-8 text\n" }
   })
 }

@@ -116,3 +116,37 @@ pub fn Sheet.text(self) -> Text {
   for row in 0..=last_row { text.add("{lines.get(row) else ""}\n") }
   text
 }
+
+fn Symbol.mirrored(self) -> Symbol {
+  match self {
+    :rising_bar => :falling_bar
+    :falling_bar => :rising_bar
+    :ground | :level_bar | :upright_bar | :tunnel | :ramp => self
+  }
+}
+
+// A label moves as a whole, so that 12 doesn't become 21.
+pub fn Label.mirrored(self, column_sum: Int) -> Label {
+  claim result.numbers == @numbers and result.text == @text and result.start.row == @start.row
+  claim result.start.column + @last_column() == column_sum
+  claim result.last_column() + @start.column == column_sum
+
+  Label { ..self, start: Cell { ..@start, column: column_sum - @last_column() } }
+}
+
+// Flips the map between its own left and right edges, so flipping twice gives it back.
+pub fn Sheet.mirrored(self) -> Sheet {
+  // Mirroring keeps every number.
+  claim result.labels.size == @labels.size
+  claim every at in 0..@labels.size { result.labels[at].numbers == @labels[at].numbers }
+
+  columns = @characters().map((cell, _) => cell.column)
+  (some(left), some(right)) = (columns.min(), columns.max()) else return self
+  Sheet {
+    symbols: Map.of_pairs(
+      @symbols.map((cell, symbol) => (cell.mirrored(left + right), symbol.mirrored()))
+    ),
+    labels: @labels.map(label => label.mirrored(left + right)),
+    notes: @notes,
+  }
+}

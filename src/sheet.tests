@@ -32,3 +32,24 @@ test "every stray character is reported, in columns of characters" {
 test "a number is a whole number from 1" {
   expect messages(each("0", ",", "1,,2", ",1", "2,0", "99999999999999999999")).size == 1
 }
+
+test "mirroring flips the shapes, but not the numbers or the notes" {
+  expect read("; 1 /\n  12 /  ooo\n  3,4 \\ #\n").mirrored().text()
+    == "; 1 /\n  ooo  \\ 12\n    # / 3,4\n"
+  expect read("; only a note\n").mirrored().text() == "; only a note\n"
+}
+
+type Piece = symbol(Symbol) | number(u8) | space | line_break
+
+test "mirroring a map twice gives it back" (pieces: List<Piece>) {
+  text = pieces
+    .map(piece => match piece {
+      :symbol(symbol) => "{symbol.character}"
+      :number(number) => "{Int(number) + 1} "
+      :space => " "
+      :line_break => "\n"
+    })
+    .join("")
+  once = read(text).mirrored().text()
+  expect read(once).mirrored().text() == read(text).text()
+}

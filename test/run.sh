@@ -19,11 +19,11 @@ expect_text() {
 }
 
 printf '1 |\n' > in
-printf '1 |\n' > expected
-expect_exit 0 "$PROGRAM" in
+printf '| 1\n' > expected
+expect_exit 0 "$PROGRAM" mirror in
 diff expected out
 
-expect_exit 2 "$PROGRAM" missing
+expect_exit 2 "$PROGRAM" mirror missing
 expect_text err 'no such file or folder'
 
 expect_exit 0 "$PROGRAM" --help
