@@ -1,7 +1,7 @@
 // The mistakes that a map can have, and how each is explained to its author.
 import ./geometry { Cell }
 
-pub type Mistake = unknown_character(Char) | bad_number(Text)
+pub type Mistake = unknown_character(Char) | bad_number(Text) | fork | ring | too_short | bent_ramp
 
 // A mistake in the map as a whole has no cell.
 pub data Problem { cell: Cell?, mistake: Mistake }
@@ -31,5 +31,9 @@ fn explain(mistake: Mistake) -> Text {
       "'{character}' (U+{Int(character).hex(4).upper_ascii()}) isn't a map symbol; a note's line begins with ;"
     }
     :bad_number(text) => "'{text}' isn't an obstacle's number, such as 3, or a list, such as 3,7"
+    :fork => "a tunnel or a ramp forks here; draw it one character thick"
+    :ring => "this shape is a closed ring, with no way in"
+    :too_short => "a tunnel or a ramp needs two characters, to show which way it runs"
+    :bent_ramp => "a ramp bends here, but has to be straight"
   }
 }

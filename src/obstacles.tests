@@ -1,0 +1,53 @@
+import ./problems { BadMap }
+
+fn shapes(text: Str) -> List<Obstacle> { recognize(sheet.read(text).symbols) }
+
+fn messages(text: Str) -> List<Text> {
+  _ = shapes(text) catch BadMap(bad) { return bad.problems.map(problem => problem.message()) }
+  []
+}
+
+fn cells(places: [(Int, Int)]) -> List<Cell> { places.map(((row, column)) => Cell { row, column }) }
+
+test "a bar runs only in its own direction" {
+  found = shapes("--- || / \\\n... | /   \\")
+  expect found.map(obstacle => obstacle.cells) == [
+    cells([(0, 0), (0, 1), (0, 2)]),
+    cells([(0, 4), (1, 4)]),
+    cells([(0, 5)]),
+    cells([(0, 7), (1, 6)]),
+    cells([(0, 9), (1, 10)]),
+  ]
+  expect found.all(obstacle => obstacle.kind is :jump)
+}
+
+test "a jump is crossed in the middle, at right angles" {
+  found = shapes(each("----", "|\n|", " /\n/", "\\\n \\"))[0]
+  bar = found.cells[found.cells.size - 1].center().minus(found.cells[0].center())
+  across = found.back.gate.minus(found.front.gate)
+  expect bar.x * across.x + bar.y * across.y == 0
+  expect found.front.point.plus(found.back.point)
+    == found.cells[0].center().plus(found.cells[0].center()).plus(bar)
+}
+
+test "a tunnel is followed round square and slanted corners" {
+  found = shapes("ooo\no  o\n   o\n oo")
+  expect found.size == 1
+  expect found[0].cells == cells([(1, 0), (0, 0), (0, 1), (0, 2), (1, 3), (2, 3), (3, 2), (3, 1)])
+  expect found[0].front == Entrance { point: Point { x: 0, y: 6 }, gate: Point { x: 0, y: 8 } }
+  expect found[0].back == Entrance { point: Point { x: 1, y: 12 }, gate: Point { x: 0, y: 12 } }
+}
+
+test "a ramp is straight in any direction, and may touch a tunnel" {
+  expect shapes(each("###", "#\n#", "#\n #\n  #")).map(obstacle => obstacle.kind) == [:ramp]
+  expect shapes("###\nooo").map(obstacle => obstacle.kind) == [:ramp, :tunnel]
+}
+
+test "every shape that has no two clear ends is reported" {
+  expect messages("ooo   o   ##   oo\n o          #  oo") == [
+    "line 1, column 2: a tunnel or a ramp forks here; draw it one character thick",
+    "line 1, column 7: a tunnel or a ramp needs two characters, to show which way it runs",
+    "line 1, column 12: a ramp bends here, but has to be straight",
+    "line 1, column 16: this shape is a closed ring, with no way in",
+  ]
+}
