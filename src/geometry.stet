@@ -35,3 +35,7 @@ pub fn Point.minus(self, other: Point) -> Point { Point { x: @x - other.x, y: @y
 pub fn midpoint(a: Cell, b: Cell) -> Point {
   Point { x: (a.column + b.column) * (cell_width / 2), y: (a.row + b.row) * (cell_height / 2) }
 }
+
+pub fn Point.dot(self, other: Point) -> Int { @x * other.x + @y * other.y }
+
+pub fn distance_squared(a: Point, b: Point) -> Int { b.minus(a).dot(b.minus(a)) }

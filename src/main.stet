@@ -2,27 +2,42 @@
 import cli
 import io
 import system
+import ./course
 import ./problems { BadMap }
-import ./sheet
+import ./report
+import ./sheet { Sheet }
 
-// Reads a dog agility course from a text map.
+// Walks a dog agility course that's drawn as a text map.
 type Command =
+  | walk(Walk)      // print the dog's path, turns and traps
   | mirror(Mirror)  // print the map with left and right swapped
+
+data Walk {
+  file: cli.File?,
+  mirror: Bool,  // walk the course's mirror image
+}
 
 data Mirror { file: cli.File? }
 
 Command is cli.Cli
+Walk is cli.Cli { file as "FILE", mirror as "-m --mirror" }
 Mirror is cli.Cli { file as "FILE" }
 
 fn Command.file(self) -> cli.File? {
   match self {
+    :walk(options) => options.file
     :mirror(options) => options.file
   }
 }
 
+fn walk_report(map: Sheet) -> Text { report.describe(course.read(map)) }
+
 fn run(command: Command, text: Str) -> Text {
+  // Every command walks the map as it was typed, so that a message points at the right column.
   typed = sheet.read(text)
+  typed_report = walk_report(typed)
   match command {
+    :walk(options) => if options.mirror { walk_report(typed.mirrored()) } else { typed_report }
     :mirror(_) => typed.mirrored().text()
   }
 }

@@ -28,3 +28,20 @@ test "input that can't be read exits with 2" with scenarios {
       == CommandResult { exit_code: 2, stderr: "agility: the map isn't UTF-8 text\n" }
   })
 }
+
+test "walk lists the visits" with scenarios {
+  with_tool(() => {
+    expect run_command("walk course")
+      == CommandResult { stdout: "No  Obstacle  From\n 1  jump      W\n" }
+    expect run_command("walk --mirror course")
+      == CommandResult { stdout: "No  Obstacle  From\n 1  jump      E\n" }
+  })
+}
+
+test "an ambiguous number is all that's printed, at the place where it was typed" with scenarios {
+  with_tool(() => {
+    stderr = "agility: line 1, column 3: 1 could belong to the jump at line 1, column 1 or the ramp at line 1, column 5\n"
+    expect run_command(each("walk", "walk --mirror", "mirror"), input: "| 1 #####")
+      == CommandResult { exit_code: 1, stderr }
+  })
+}

@@ -1,7 +1,19 @@
 // The mistakes that a map can have, and how each is explained to its author.
 import ./geometry { Cell }
 
-pub type Mistake = unknown_character(Char) | bad_number(Text) | fork | ring | too_short | bent_ramp
+pub type Mistake =
+  | unknown_character(Char)
+  | bad_number(Text)
+  | fork
+  | ring
+  | too_short
+  | bent_ramp
+  | stray(label: Text)
+  | ambiguous(label: Text, obstacles: List<Text>)
+  | unclear_side(label: Text, obstacle: Text)
+  | repeated(number: Int, earlier: Cell)
+  | missing(first: Int, last: Int)
+  | no_numbers
 
 // A mistake in the map as a whole has no cell.
 pub data Problem { cell: Cell?, mistake: Mistake }
@@ -35,5 +47,12 @@ fn explain(mistake: Mistake) -> Text {
     :ring => "this shape is a closed ring, with no way in"
     :too_short => "a tunnel or a ramp needs two characters, to show which way it runs"
     :bent_ramp => "a ramp bends here, but has to be straight"
+    :stray(label) => "{label} isn't beside an obstacle"
+    :ambiguous(label, obstacles) => "{label} could belong to {obstacles.join(" or ")}"
+    :unclear_side(label, obstacle) => "{label} doesn't show which side of {obstacle} to enter from"
+    :repeated(number, earlier) => "{number} is already at {earlier.place()}"
+    :missing(first, last) if first == last => "{first} is missing before this number"
+    :missing(first, last) => "{first} to {last} are missing before this number"
+    :no_numbers => "the map has no numbers"
   }
 }

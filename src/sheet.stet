@@ -12,8 +12,10 @@ pub table Symbol | character: Char {
   ramp           | '#'
 }
 
+pub type Number = Int where it >= 1
+
 // A number such as `12`, or several that share a place, such as `3,7`. `start` is its left end.
-pub data Label { start: Cell, text: Text, numbers: List<Int> }
+pub data Label { start: Cell, text: Text, numbers: List<Number> }
 
 // `notes` holds the lines that begin with a semicolon, by row.
 pub data Sheet { symbols: Map<Cell, Symbol>, labels: List<Label>, notes: Map<Int, Text> }
@@ -67,12 +69,11 @@ fn is_in_label(character: Char) -> Bool { character is '0'..='9' | ',' }
 // Mail and chat programs turn runs of spaces into no-break spaces.
 fn is_blank(character: Char) -> Bool { character is ' ' | '\u{A0}' }
 
-fn parse_numbers(text: Str) -> List<Int>? {
-  var numbers = List<Int>()
+fn parse_numbers(text: Str) -> List<Number>? {
+  var numbers = List<Number>()
   for digits in text.split(',') {
     number = try digits.to_int()
-    if number < 1 { return none }
-    numbers.push(number)
+    numbers.push(try Number.of(number))
   }
 
   numbers

@@ -1,0 +1,193 @@
+// Gives each number its obstacle and its side, and puts the visits in order.
+import ./geometry { Cell, Point, distance_squared }
+import ./obstacles { Entrance, Obstacle, Side }
+import ./problems { BadMap, Problem, fail_if_any }
+import ./sheet { Label, Sheet }
+
+// `obstacle` is a position in the course's list. The side belongs to the visit and not to the
+// obstacle, so an obstacle can be taken both ways.
+pub data Visit { obstacle: Size, side: Side }
+
+// The visit at position 0 is number 1.
+pub data Course { obstacles: List<Obstacle>, visits: List<Visit> }
+
+pub fn Course.way_in(self, visit: Visit) -> Entrance {
+  @obstacles[visit.obstacle].entrance(visit.side)
+}
+
+pub fn Course.way_out(self, visit: Visit) -> Entrance {
+  @obstacles[visit.obstacle].entrance(visit.side.opposite())
+}
+
+// Some character of the label is within one line and two columns of some cell of the obstacle.
+spec fn could_belong(label: Label, obstacle: Obstacle) -> Bool {
+  any cell in obstacle.cells {
+    -1 <= cell.row - label.start.row <= 1
+      and -2 <= cell.column - label.start.column < label.text.size + 2
+  }
+}
+
+// The square of the distance from a cell to a point, in quarter metres.
+spec fn squared_gap(row: Int, column: Int, point: Point) -> Int {
+  (point.x - 2 * column) * (point.x - 2 * column) + (point.y - 4 * row) * (point.y - 4 * row)
+}
+
+// Both ends of the label are nearer to the way in than to the way out.
+spec fn is_typed_at(label: Label, obstacle: Obstacle, side: Side) -> Bool {
+  way_in = if side is :front { obstacle.front.gate } else { obstacle.back.gate }
+  way_out = if side is :front { obstacle.back.gate } else { obstacle.front.gate }
+  row = label.start.row
+  left = label.start.column
+  right = left + label.text.size - 1
+  squared_gap(row, left, way_in) < squared_gap(row, left, way_out)
+    and squared_gap(row, right, way_in) < squared_gap(row, right, way_out)
+}
+
+// The label is beside the visit's obstacle and no other, and on the visit's side of it.
+spec fn shows(label: Label, obstacles: [Obstacle], visit: Visit) -> Bool {
+  visit.obstacle < obstacles.size
+    and is_typed_at(label, obstacles[visit.obstacle], visit.side)
+    and every at in 0..obstacles.size {
+      could_belong(label, obstacles[at]) == (at == visit.obstacle)
+    }
+}
+
+fn is_beside(label: Label, obstacle: Obstacle) -> Bool {
+  claim result == could_belong(label, obstacle)
+
+  obstacle.cells.any(cell => {
+    (cell.row - label.start.row).abs() <= 1
+      and label.start.column - 2 <= cell.column <= label.last_column() + 2
+  })
+}
+
+// A jump's two gates face each other across its bar, so the nearer one is on the same side of it.
+fn nearer_side(cell: Cell, obstacle: Obstacle) -> Side? {
+  spec to_front = squared_gap(cell.row, cell.column, obstacle.front.gate)
+  spec to_back = squared_gap(cell.row, cell.column, obstacle.back.gate)
+  claim (result is some(:front)) == (to_front < to_back)
+  claim (result is some(:back)) == (to_back < to_front)
+
+  front = distance_squared(cell.center(), obstacle.front.gate)
+  back = distance_squared(cell.center(), obstacle.back.gate)
+  if front < back { :front } else if back < front { :back } else { none }
+}
+
+fn visit_of(label: Label, obstacles: [Obstacle]) -> Visit {
+  claim if succeeds { shows(label, obstacles, result) }
+
+  // A label that's clear is never refused.
+  claim every visit: Visit {
+    if shows(label, obstacles, visit) { succeeds }
+  }
+
+  cell = label.start
+  first = obstacles.find_where(obstacle => is_beside(label, obstacle))
+    else fail Problem { cell, mistake: :stray(label.text) }
+  if obstacles.find_last_where(obstacle => is_beside(label, obstacle)) != first {
+    rivals = obstacles
+      .filter(obstacle => is_beside(label, obstacle))
+      .map(obstacle => obstacle.description())
+    fail Problem { cell, mistake: :ambiguous(label.text, rivals) }
+  }
+
+  obstacle = obstacles[first]
+  last_cell = Cell { ..cell, column: label.last_column() }
+  if nearer_side(cell, obstacle) is some(side) and nearer_side(last_cell, obstacle) == side {
+    return Visit { obstacle: first, side }
+  }
+
+  fail Problem { cell, mistake: :unclear_side(label.text, obstacle.description()) }
+}
+
+// Returns the visit that each label shows.
+fn visits_of(labels: [Label], obstacles: [Obstacle]) -> List<Visit> {
+  claim if succeeds {
+    result.size == labels.size
+      and every at in 0..labels.size { shows(labels[at], obstacles, result[at]) }
+  }
+
+  var visits = List<Visit>(), problems = List<Problem>()
+  for done, label in labels {
+    invariant if problems.is_empty() {
+      visits.size == done and every at in 0..done { shows(labels[at], obstacles, visits[at]) }
+    }
+
+    visit = visit_of(label, obstacles) catch Problem(problem) {
+      problems.push(problem)
+      continue
+    }
+
+    visits.push(visit)
+  }
+
+  fail_if_any(problems)
+  visits
+}
+
+// Returns the position of the label that has number 1, then of the one that has 2, and so on.
+fn running_order(labels: [Label]) -> List<Size> {
+  claim if succeeds {
+    every at in 0..labels.size {
+      every number in labels[at].numbers { number <= result.size and result[number - 1] == at }
+    }
+  }
+
+  var positions = Map<Int, Size>(), problems = List<Problem>()
+  for done, label in labels {
+    invariant if problems.is_empty() {
+      every at in 0..done {
+        every number in labels[at].numbers { positions.get(number) == at }
+      }
+    }
+
+    for number in label.numbers {
+      if positions.get(number) is some(earlier) {
+        problems.push(Problem {
+          cell: label.start,
+          mistake: :repeated(number, labels[earlier].start),
+        })
+      } else {
+        positions[number] = done
+      }
+    }
+  }
+
+  highest = positions.keys().max()
+    else fail BadMap { problems: [Problem { cell: none, mistake: :no_numbers }] }
+  fail_if_any(problems + gaps(labels, positions))
+  List.filled_by(highest, at => positions[at + 1])
+}
+
+// Reports each run of numbers that's left out, at the number that follows it.
+fn gaps(labels: [Label], positions: Map<Int, Size>) -> List<Problem> {
+  var problems = List<Problem>(), previous = 0
+  for number in positions.keys().sorted() {
+    if number - 1 > previous {
+      problems.push(Problem {
+        cell: labels[positions[number]].start,
+        mistake: :missing(previous + 1, number - 1),
+      })
+    }
+
+    previous = number
+  }
+
+  problems
+}
+
+pub fn read(sheet: Sheet) -> Course {
+  // Every number on the map is beside just one obstacle. The visit with that number is to that
+  // obstacle, from the side where the number is typed, whatever other visits it has.
+  claim if succeeds {
+    every label in sheet.labels {
+      every number in label.numbers {
+        number <= result.visits.size and shows(label, result.obstacles, result.visits[number - 1])
+      }
+    }
+  }
+
+  found = obstacles.recognize(sheet.symbols)
+  visits = visits_of(sheet.labels, found)
+  Course { obstacles: found, visits: running_order(sheet.labels).map(at => visits[at]) }
+}

@@ -1,0 +1,52 @@
+import ./problems { BadMap }
+
+// Describes each visit by its obstacle's position, and the gate where it begins.
+fn entries(text: Str) -> List<(Int, Int, Int)> {
+  course = read(sheet.read(text))
+  course.visits.map(
+    visit => (Int(visit.obstacle), course.way_in(visit).gate.x, course.way_in(visit).gate.y)
+  )
+}
+
+fn messages(text: Str) -> List<Text> {
+  _ = entries(text) catch BadMap(bad) { return bad.problems.map(problem => problem.message()) }
+  []
+}
+
+test "the numbers give the order, and their places give the sides" {
+  expect entries("| 2    1 |") == [(1, 16, 0), (0, 2, 0)]
+  expect entries("   1\n---") == [(0, 2, 0)]
+  expect entries("---\n1") == [(0, 2, 4)]
+  expect entries("1 /") == [(0, 2, -1)]
+  expect entries("\\\n1") == [(0, -2, 1)]
+  expect entries("#### 1") == [(0, 8, 0)]
+  expect entries(" ooo\no   o\no   o\n    1") == [(0, 8, 12)]
+}
+
+test "an obstacle that's used more than once has a side for each visit" {
+  expect entries("1,3 | 2") == [(0, 6, 0), (0, 10, 0), (0, 6, 0)]
+  expect entries("2 ooooo 1") == [(0, 14, 0), (0, 2, 0)]
+}
+
+test "a number beside two obstacles is reported, even if one is nearer" {
+  expect messages("|1 ooo") == [
+    "line 1, column 2: 1 could belong to the jump at line 1, column 1 or the tunnel at line 1, column 4",
+  ]
+  expect messages("|1  ooo") == []
+}
+
+test "a number that shows no obstacle or no side is reported" {
+  expect messages("1  |") == ["line 1, column 1: 1 isn't beside an obstacle"]
+  expect messages("1\n\n-") == ["line 1, column 1: 1 isn't beside an obstacle"]
+  expect messages(each("1 ---", "1\n|", "  1\nooooo", "1,2\n |"))[0]
+    .contains("doesn't show which side")
+}
+
+test "the numbers count up from 1, with none left out or repeated" {
+  expect messages("|") == ["the map has no numbers"]
+  expect messages("1 | 1") == ["line 1, column 5: 1 is already at line 1, column 1"]
+  expect messages("2 | 9223372036854775807") == [
+    "line 1, column 1: 1 is missing before this number",
+    "line 1, column 5: 3 to 9223372036854775806 are missing before this number",
+  ]
+}
