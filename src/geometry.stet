@@ -39,3 +39,28 @@ pub fn midpoint(a: Cell, b: Cell) -> Point {
 pub fn Point.dot(self, other: Point) -> Int { @x * other.x + @y * other.y }
 
 pub fn distance_squared(a: Point, b: Point) -> Int { b.minus(a).dot(b.minus(a)) }
+
+// Calls `test` on each cell that the line from a to b touches, even at a corner, until one passes.
+pub fn any_cell_along(a: Point, b: Point, test: fn(Cell) -> Bool) -> Bool {
+  (top, bottom) = if a.y <= b.y { (a, b) } else { (b, a) }
+  step = bottom.minus(top)
+  (half_width, half_height) = (cell_width / 2, cell_height / 2)
+
+  // Each x below is multiplied by `scale`, which keeps it whole.
+  scale = max(step.y, 1)
+  for row in (top.y - half_height).ceil_div(cell_height)..=(bottom.y + half_height).floor_div(
+    cell_height
+  ) {
+    first_y = max(top.y, row * cell_height - half_height)
+    last_y = min(bottom.y, row * cell_height + half_height)
+    first_x = top.x * scale + (first_y - top.y) * step.x
+    last_x = bottom.x * scale - (bottom.y - last_y) * step.x
+    left = (min(first_x, last_x) - half_width * scale).ceil_div(cell_width * scale)
+    right = (max(first_x, last_x) + half_width * scale).floor_div(cell_width * scale)
+    for column in left..=right {
+      if test(Cell { row, column }) { return true }
+    }
+  }
+
+  false
+}
