@@ -64,3 +64,20 @@ pub fn any_cell_along(a: Point, b: Point, test: fn(Cell) -> Bool) -> Bool {
 
   false
 }
+
+// Is above 0 if `other` points to the right of this step, and below 0 if it points to the left.
+pub fn Point.cross(self, other: Point) -> Int { @x * other.y - @y * other.x }
+
+const millimeters_per_unit = 250.0
+
+// Rounds up, so that a straight line is never longer than a detour.
+pub fn millimeters(a: Point, b: Point) -> Int {
+  (F64(distance_squared(a, b)).sqrt() * millimeters_per_unit).ceil().to_int()
+    else panic("the root of an Int fits in one")
+}
+
+pub fn line_millimeters(line: [Point]) -> Int {
+  var total = 0
+  for at in 1..line.size { total += millimeters(line[at - 1], line[at]) }
+  total
+}

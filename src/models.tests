@@ -13,3 +13,21 @@ pub fn touches(a: Point, b: Point, cell: Cell) -> Bool {
   )
   not (sides.all(side => side > 0) or sides.all(side => side < 0))
 }
+
+// Whether a dog can get from a to b by steps between free cells that share an edge. It floods the
+// cells from -1 to `size` in both directions.
+pub fn is_reachable(filled: [Cell], a: Point, b: Point, size: Int) -> Bool {
+  var reached = Set<Cell>()
+  var pending: List<Cell> = [Cell { row: (a.y + 2).floor_div(4), column: (a.x + 1).floor_div(2) }]
+  while pending.pop() is some(cell) {
+    if not (-1 <= cell.row <= size and -1 <= cell.column <= size) { continue }
+    if reached.has(cell) or filled.has(cell) { continue }
+    if touches(b, b, cell) { return true }
+    reached.add(cell)
+    for (rows, columns) in [(0, 1), (0, -1), (1, 0), (-1, 0)] {
+      pending.push(Cell { row: cell.row + rows, column: cell.column + columns })
+    }
+  }
+
+  false
+}

@@ -15,6 +15,9 @@ pub type Side = front | back
 // that a tunnel's or a ramp's is at its first cell.
 pub data Obstacle { kind: Kind, cells: List<Cell>, front: Entrance, back: Entrance }
 
+// The way that a dog faces as it leaves by this entrance.
+pub fn Entrance.outward(self) -> Point { @gate.minus(@point) }
+
 pub fn Side.opposite(self) -> Side {
   if self is :front { :back } else { :front }
 }

@@ -1,0 +1,104 @@
+// Finds the shortest way from one obstacle to the next, round whatever is between them.
+import ./geometry { Point, line_millimeters, millimeters }
+import ./obstacles { Entrance }
+import ./ring { Ring }
+
+// Which of several equally short routes a search prefers, as the dog sees them when it sets off.
+table Lean | sign: Int {
+  left     | 1
+  right    | -1
+}
+
+// Most detours are shorter than this, so the search begins with the corners that allow one.
+const first_detour_millimeters = 4000
+
+// Returns the shortest route from gate to gate, as the points where it turns. If it's just as short
+// to go left as right there are two, with the left one first. If there's no way, there are none.
+//
+// Nothing here may depend on the order of the corners, or on which way is east. Otherwise a
+// mirrored map could get a different route.
+pub fn shortest(ring: Ring, way_out: Entrance, goal: Point) -> List<List<Point>> {
+  start = way_out.gate
+  if ring.is_clear(start, goal) { return [[start, goal]] }
+
+  var detour = first_detour_millimeters
+  loop {
+    // No route within the limit can use a corner that's left out.
+    limit = millimeters(start, goal) + detour
+    corners =
+      ring.corners.filter(corner => millimeters(start, corner) + millimeters(corner, goal) <= limit)
+    has_every_corner = corners.size == ring.corners.size
+    if search(ring, way_out, goal, corners, :left) is some(left) {
+      if has_every_corner or line_millimeters(left) <= limit {
+        right = search(ring, way_out, goal, corners, :right) else panic("a lean only breaks ties")
+        return if left == right { [left] } else { [left, right] }
+      }
+    }
+
+    if has_every_corner { return [] }
+    detour *= 2
+  }
+}
+
+// `so_far` is the length of the best route to here that's known, which comes from `previous`.
+type Node { point: Point, so_far: Int? = none, previous: Size? = none, is_settled: Bool = false }
+
+// An A* search, in which each corner leads to all those that it can see.
+fn search(
+  ring: Ring,
+  way_out: Entrance,
+  goal: Point,
+  corners: [Point],
+  lean: Lean,
+) -> List<Point>? {
+  start = way_out.gate
+  var nodes: List<Node> = [Node { point: start, so_far: 0 }, Node { point: goal }]
+  for point in corners {
+    if point != start and point != goal { nodes.push(Node { point }) }
+  }
+
+  loop {
+    (current, so_far) = try most_promising(nodes, way_out, goal, lean)
+    here = nodes[current].point
+    if here == goal { return route_to(nodes, current) }
+
+    nodes[current].is_settled = true
+    for edit node in nodes {
+      if node.is_settled { continue }
+      length = so_far + millimeters(here, node.point)
+      if node.so_far is some(best) and best <= length { continue }
+      if ring.is_clear(here, node.point) {
+        node.so_far = length
+        node.previous = current
+      }
+    }
+  }
+}
+
+// Returns the position of the node to settle next, and the length of the route to it.
+fn most_promising(nodes: [Node], way_out: Entrance, goal: Point, lean: Lean) -> (Size, Int)? {
+  var open = List<(Size, Int)>()
+  for at, node in nodes {
+    if not node.is_settled and node.so_far is some(so_far) { open.push((at, so_far)) }
+  }
+
+  heading = way_out.outward()
+  open.min_by(((at, so_far)) => {
+    offset = nodes[at].point.minus(way_out.gate)
+    (
+      so_far + millimeters(nodes[at].point, goal),
+      lean.sign * heading.cross(offset),
+      heading.dot(offset),
+    )
+  })
+}
+
+fn route_to(nodes: [Node], end: Size) -> List<Point> {
+  var route: List<Point> = [nodes[end].point], at = end
+  while nodes[at].previous is some(previous) {
+    route.push(nodes[previous].point)
+    at = previous
+  }
+
+  route.reversed()
+}
