@@ -81,3 +81,20 @@ pub fn line_millimeters(line: [Point]) -> Int {
   for at in 1..line.size { total += millimeters(line[at - 1], line[at]) }
   total
 }
+
+// Two mirrored points have xs that add up to twice the mirror line's. For two steps, that sum is 0.
+pub spec fn are_mirrored(a: Point, b: Point, x_sum: Int) -> Bool {
+  a.x + b.x == x_sum and a.y == b.y
+}
+
+pub proof fn mirroring_keeps_distances(
+  a: Point,
+  b: Point,
+  mirror_a: Point,
+  mirror_b: Point,
+  x_sum: Int,
+) {
+  require are_mirrored(a, mirror_a, x_sum), are_mirrored(b, mirror_b, x_sum)
+
+  claim millimeters(mirror_a, mirror_b) == millimeters(a, b)
+}

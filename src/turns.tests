@@ -1,0 +1,25 @@
+fn line(points: [(Int, Int)]) -> List<Point> { points.map(((x, y)) => Point { x, y }) }
+
+fn turns(points: [(Int, Int)]) -> List<(Hand, Int)> {
+  along(line(points)).map(made => (made.hand, made.degrees()))
+}
+
+test "left and right are the dog's own" {
+  expect turns([(0, 0), (4, 0), (4, -4)]) == [(:left, 90)]
+  expect turns([(4, 0), (0, 0), (0, -4)]) == [(:right, 90)]
+  expect turns([(0, 0), (0, 4), (4, 8)]) == [(:left, 45)]
+  expect turns([(0, 0), (4, 0), (2, 0)]) == [(:about, 180)]
+}
+
+test "a straight line has no turns, even if a point is repeated" {
+  expect turns([(0, 0), (2, 0), (2, 0), (8, 0)]) == []
+  expect turns([(0, 0), (2, 0), (2, 0), (2, 4)]) == [(:right, 90)]
+}
+
+test "bends to one side add up, and an S has two turns" {
+  expect turns([(0, 0), (4, 0), (4, 4), (0, 4), (0, 2)]) == [(:right, 270)]
+  expect turns([(0, 0), (4, 0), (8, 4), (12, 4)]) == [(:right, 45), (:left, 45)]
+  expect overall(line([(0, 0), (4, 0), (8, 4), (12, 4)])) == none
+  expect overall(line([(0, 0), (4, 0), (8, 4), (12, 4), (12, 0)]))
+    == Turn { hand: :left, angle: 90_000 }
+}
