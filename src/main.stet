@@ -6,6 +6,7 @@ import ./course
 import ./problems { BadMap }
 import ./report
 import ./sheet { Sheet }
+import ./walk
 
 // Walks a dog agility course that's drawn as a text map.
 type Command =
@@ -30,7 +31,10 @@ fn Command.file(self) -> cli.File? {
   }
 }
 
-fn walk_report(map: Sheet) -> Text { report.describe(course.read(map)) }
+fn walk_report(map: Sheet) -> Text {
+  numbered = course.read(map)
+  report.describe(numbered, walk.steps(numbered))
+}
 
 fn run(command: Command, text: Str) -> Text {
   // Every command walks the map as it was typed, so that a message points at the right column.

@@ -29,12 +29,32 @@ test "input that can't be read exits with 2" with scenarios {
   })
 }
 
-test "walk lists the visits" with scenarios {
+test "walk lists the visits, distances and turns, and --mirror swaps left and right"
+    with scenarios {
+  input = """
+    1 |       2 oooo
+                   o
+          | 3    ooo
+    """
   with_tool(() => {
-    expect run_command("walk course")
-      == CommandResult { stdout: "No  Obstacle  From\n 1  jump      W\n" }
-    expect run_command("walk --mirror course")
-      == CommandResult { stdout: "No  Obstacle  From\n 1  jump      E\n" }
+    expect run_command("walk", input: input).stdout == """
+      No  Obstacle                  From  To next  Turns on the way
+       1  jump                      W       4.8 m  straight
+       2  tunnel 5.0 m, right 180°  W       3.3 m  straight
+       3  jump                      E      finish
+
+      Length: 13.0 m
+
+      """
+    expect run_command("walk --mirror", input: input).stdout == """
+      No  Obstacle                 From  To next  Turns on the way
+       1  jump                     E       4.8 m  straight
+       2  tunnel 5.0 m, left 180°  E       3.3 m  straight
+       3  jump                     W      finish
+
+      Length: 13.0 m
+
+      """
   })
 }
 

@@ -26,6 +26,13 @@ pub fn Obstacle.entrance(self, side: Side) -> Entrance {
   if side is :front { @front } else { @back }
 }
 
+// Returns the dog's line through the obstacle, when it enters from this side.
+pub fn Obstacle.line_from(self, side: Side) -> List<Point> {
+  if @kind is :jump { return [@front.point] }
+  line = [@front.point] + @cells.map(cell => cell.center()) + [@back.point]
+  if side is :front { line } else { line.reversed() }
+}
+
 // The cell that comes first in reading order, by which messages name the obstacle.
 pub fn Obstacle.top_left(self) -> Cell { @cells.min() else panic("an obstacle has a cell") }
 

@@ -14,6 +14,9 @@ pub type Mistake =
   | repeated(number: Int, earlier: Cell)
   | missing(first: Int, last: Int)
   | no_numbers
+  | no_way_in(number: Int)
+  | no_way_out(number: Int)
+  | walled_off(from_number: Int)
 
 // A mistake in the map as a whole has no cell.
 pub data Problem { cell: Cell?, mistake: Mistake }
@@ -54,5 +57,8 @@ fn explain(mistake: Mistake) -> Text {
     :missing(first, last) if first == last => "{first} is missing before this number"
     :missing(first, last) => "{first} to {last} are missing before this number"
     :no_numbers => "the map has no numbers"
+    :no_way_in(number) => "another obstacle blocks the way into number {number}"
+    :no_way_out(number) => "another obstacle blocks the way out of number {number}"
+    :walled_off(number) => "the dog can't get from number {number} to number {number + 1}"
   }
 }

@@ -1,7 +1,9 @@
-// Puts a course into words.
+// Puts a walk into words.
 import unicode
 import ./course { Course }
 import ./geometry { Point }
+import ./turns { Turn }
+import ./walk { Leg, Step }
 
 // Names the direction of a step as on a compass, with north at the top of the map. Every slanted
 // step has two letters, since obstacles run either straight or along the characters' diagonals.
@@ -11,16 +13,39 @@ fn compass(step: Point) -> Text {
   "{north_south}{east_west}"
 }
 
-pub fn describe(course: Course) -> Text {
-  var rows: List<List<Text>> = [["No", "Obstacle", "From"]]
-  for at, visit in course.visits {
-    way_in = course.way_in(visit)
-    rows.push([
-      "{at + 1}",
-      course.obstacles[visit.obstacle].kind.name,
-      compass(way_in.gate.minus(way_in.point)),
-    ])
+fn meters(millimeters: Int) -> Text {
+  tenths = (millimeters + 50) / 100
+  "{tenths / 10}.{tenths % 10} m"
+}
+
+fn turn_text(turn: Turn) -> Text { "{turn.hand.name} {turn.degrees()}°" }
+
+fn turns_text(leg: Leg) -> Text {
+  var choices = leg.routes.map(route => {
+    felt = route.turns.filter(turn => turn.degrees() > 0)
+    if felt.is_empty() { "straight" } else { felt.map(turn_text).join(", ") }
+  })
+
+  choices.dedup()
+  choices.join(" OR ")
+}
+
+fn row(course: Course, number: Int, step: Step) -> List<Text> {
+  kind = course.obstacles[step.visit.obstacle].kind
+  length = if kind is :jump { "" } else { " {meters(step.through_millimeters)}" }
+  curve = if step.curve is some(turn) { ", {turn_text(turn)}" } else { "" }
+  onward: List<Text> = if step.leg is some(leg) {
+    [meters(leg.millimeters), turns_text(leg)]
+  } else {
+    ["finish"]
   }
 
-  unicode.format_table(rows, [:right])
+  ["{number}", "{kind.name}{length}{curve}", compass(course.way_in(step.visit).outward())] + onward
+}
+
+pub fn describe(course: Course, steps: [Step]) -> Text {
+  var rows: List<List<Text>> = [["No", "Obstacle", "From", "To next", "Turns on the way"]]
+  for at, step in steps { rows.push(row(course, at + 1, step)) }
+  listing = unicode.format_table(rows, [:right, :left, :left, :right])
+  "{listing}\nLength: {meters(steps.sum(step => step.millimeters()))}\n"
 }

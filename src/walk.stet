@@ -1,0 +1,73 @@
+// Joins a course's visits into the dog's whole path.
+import ./course { Course, Visit }
+import ./geometry { Point, line_millimeters }
+import ./obstacles { Entrance }
+import ./problems { BadMap, Problem, fail_if_any }
+import ./ring { Ring }
+import ./routes
+import ./turns { Turn }
+
+// `line` runs from where one obstacle ends to where the next begins.
+pub data Route { line: List<Point>, turns: List<Turn> }
+
+// The run between two obstacles. It has two routes if it's just as short to go left as right.
+pub data Leg { routes: List<Route>, millimeters: Int }
+
+// One visit, and the leg that follows it unless it's the last. `through_millimeters` and `curve`
+// are about the obstacle itself.
+pub data Step { visit: Visit, through_millimeters: Int, curve: Turn?, leg: Leg? }
+
+pub fn Step.millimeters(self) -> Int { @through_millimeters + (@leg?.millimeters else 0) }
+
+pub fn steps(course: Course) -> List<Step> {
+  // The dog makes every visit, in order, and no other.
+  claim if succeeds {
+    result.size == course.visits.size
+      and every at in 0..result.size { result[at].visit == course.visits[at] }
+  }
+
+  ring = Ring(course.obstacles)
+  check_entrances(course, ring)
+  List.filled_by(course.visits.size, at => step(course, ring, at))
+}
+
+fn step(course: Course, ring: Ring, at: Size) -> Step {
+  claim if succeeds { result.visit == course.visits[at] }
+
+  visit = course.visits[at]
+  through = course.obstacles[visit.obstacle].line_from(visit.side)
+  var leg: Leg? = none
+  if course.visits.get(at + 1) is some(next) {
+    leg = leg_between(ring, course.way_out(visit), course.way_in(next)) else {
+      cell = course.obstacles[next.obstacle].top_left()
+      fail BadMap { problems: [Problem { cell, mistake: :walled_off(at + 1) }] }
+    }
+  }
+
+  Step { visit, through_millimeters: line_millimeters(through), curve: turns.overall(through), leg }
+}
+
+fn check_entrances(course: Course, ring: Ring) {
+  var problems = List<Problem>()
+  for at, visit in course.visits {
+    cell = course.obstacles[visit.obstacle].top_left()
+    if not ring.is_open(course.obstacles, visit.obstacle, visit.side) {
+      problems.push(Problem { cell, mistake: :no_way_in(at + 1) })
+    }
+
+    if not ring.is_open(course.obstacles, visit.obstacle, visit.side.opposite()) {
+      problems.push(Problem { cell, mistake: :no_way_out(at + 1) })
+    }
+  }
+
+  fail_if_any(problems)
+}
+
+fn leg_between(ring: Ring, way_out: Entrance, way_in: Entrance) -> Leg? {
+  found = routes.shortest(ring, way_out, way_in.gate).map(between => {
+    line = [way_out.point] + between + [way_in.point]
+    Route { line, turns: turns.along(line) }
+  })
+
+  Leg { millimeters: line_millimeters((try found.first()).line), routes: found }
+}

@@ -1,0 +1,53 @@
+import ./sheet
+import ./turns { Hand }
+
+fn walked(text: Str) -> List<Step> { steps(course.read(sheet.read(text))) }
+
+fn messages(text: Str) -> List<Text> {
+  _ = walked(text) catch BadMap(bad) { return bad.problems.map(problem => problem.message()) }
+  []
+}
+
+// Returns the turns of each route on the first leg.
+fn first_turns(text: Str) -> List<List<(Hand, Int)>> {
+  leg = walked(text)[0].leg else panic("the map has two numbers")
+  leg.routes.map(route => route.turns.map(turn => (turn.hand, turn.degrees())))
+}
+
+test "distances run from bar to bar, and along tunnels and ramps" {
+  expect walked("1 |       2 |   3 ######")
+      .map(step => (step.through_millimeters, step.millimeters()))
+    == [(0, 5000), (0, 2750), (3000, 3000)]
+  expect first_turns("1 |       2 |") == [[]]
+}
+
+test "a tunnel curves one way from one mouth, and the other way from the other" {
+  [there, back] = walked("ooooo\no   o\n1   2") else panic("the map has two numbers")
+  expect there.through_millimeters == 5000 and back.through_millimeters == 5000
+  expect there.curve == Turn { hand: :right, angle: 180_000 }
+  expect back.curve == Turn { hand: :left, angle: 180_000 }
+}
+
+test "a number on the far side sends the dog round the wing" {
+  expect first_turns("1 |       | 2\n          |") == [[(:left, 14), (:right, 194)]]
+  expect first_turns("1 |       | 2").size == 2
+}
+
+test "a jump that's taken twice the same way needs a full circle" {
+  expect first_turns("1,2 |") == [[(:left, 360)], [(:right, 360)]]
+}
+
+test "a course that can't be run is refused" {
+  expect messages("1 ooooo|")
+    == ["line 1, column 3: another obstacle blocks the way out of number 1"]
+  expect messages("   1\n|ooooooo")
+    == ["line 2, column 2: another obstacle blocks the way into number 1"]
+  expect messages("""
+    1 |   ---------
+          |       |
+          |  2 |  |
+          |       |
+          ---------
+    """)
+    == ["line 3, column 12: the dog can't get from number 1 to number 2"]
+}
