@@ -44,6 +44,9 @@ test "walk lists the visits, distances and turns, and --mirror swaps left and ri
        3  jump                      E      finish
 
       Length: 13.0 m
+      Traps:
+        after 1: the wrong end of the next tunnel at line 3, column 14, 5.6 m ahead
+        after 2: the jump at line 1, column 3, 5.6 m ahead
 
       """
     expect run_command("walk --mirror", input: input).stdout == """
@@ -53,6 +56,9 @@ test "walk lists the visits, distances and turns, and --mirror swaps left and ri
        3  jump                     W      finish
 
       Length: 13.0 m
+      Traps:
+        after 1: the wrong end of the next tunnel at line 3, column 3, 5.6 m ahead
+        after 2: the jump at line 1, column 14, 5.6 m ahead
 
       """
   })
@@ -63,5 +69,25 @@ test "an ambiguous number is all that's printed, at the place where it was typed
     stderr = "agility: line 1, column 3: 1 could belong to the jump at line 1, column 1 or the ramp at line 1, column 5\n"
     expect run_command(each("walk", "walk --mirror", "mirror"), input: "| 1 #####")
       == CommandResult { exit_code: 1, stderr }
+  })
+}
+
+test "walk says where each trap is" with scenarios {
+  input = """
+    1 |       ooo
+                o
+            2 ooo
+    """
+  with_tool(() => {
+    expect run_command("walk", input: input).stdout.ends_with("""
+      Traps:
+        after 1: the wrong end of the next tunnel at line 1, column 11, 3.8 m ahead
+
+      """)
+    expect run_command("walk", input: "1 |     ####\n\n2 |").stdout.ends_with("""
+      Traps:
+        after 1: the ramp at line 1, column 9, 2.8 m ahead
+
+      """)
   })
 }

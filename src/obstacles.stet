@@ -36,6 +36,17 @@ pub fn Obstacle.line_from(self, side: Side) -> List<Point> {
 // The cell that comes first in reading order, by which messages name the obstacle.
 pub fn Obstacle.top_left(self) -> Cell { @cells.min() else panic("an obstacle has a cell") }
 
+// The cell that a reader should look at to find this side's entrance.
+pub fn Obstacle.cell_at(self, side: Side) -> Cell {
+  if @kind is :jump {
+    @top_left()
+  } else if side is :front {
+    @cells[0]
+  } else {
+    @cells[@cells.size - 1]
+  }
+}
+
 pub fn Obstacle.description(self) -> Text { "the {@kind.name} at {@top_left().place()}" }
 
 // Returns the obstacles in reading order.

@@ -1,7 +1,8 @@
 // Puts a walk into words.
 import unicode
-import ./course { Course }
+import ./course { Course, Visit }
 import ./geometry { Point }
+import ./traps { Trap }
 import ./turns { Turn }
 import ./walk { Leg, Step }
 
@@ -43,9 +44,33 @@ fn row(course: Course, number: Int, step: Step) -> List<Text> {
   ["{number}", "{kind.name}{length}{curve}", compass(course.way_in(step.visit).outward())] + onward
 }
 
+fn trap_text(course: Course, trap: Trap, next: Visit) -> Text {
+  obstacle = course.obstacles[trap.visit.obstacle]
+  entrance = if obstacle.kind is :jump { "side" } else { "end" }
+  what = if trap.visit.obstacle == next.obstacle {
+    "the wrong {entrance} of the next {obstacle.kind.name}"
+  } else {
+    "the {obstacle.kind.name}"
+  }
+
+  "{what} at {obstacle.cell_at(trap.visit.side).place()}, {meters(trap.millimeters)} ahead"
+}
+
+fn traps_text(course: Course, steps: [Step]) -> Text {
+  var text = ""
+  for at, step in steps {
+    leg = step.leg else continue
+    for trap in leg.traps {
+      text.add("  after {at + 1}: {trap_text(course, trap, course.visits[at + 1])}\n")
+    }
+  }
+
+  if text.is_empty() { "Traps: none\n" } else { "Traps:\n{text}" }
+}
+
 pub fn describe(course: Course, steps: [Step]) -> Text {
   var rows: List<List<Text>> = [["No", "Obstacle", "From", "To next", "Turns on the way"]]
   for at, step in steps { rows.push(row(course, at + 1, step)) }
   listing = unicode.format_table(rows, [:right, :left, :left, :right])
-  "{listing}\nLength: {meters(steps.sum(step => step.millimeters()))}\n"
+  "{listing}\nLength: {meters(steps.sum(step => step.millimeters()))}\n{traps_text(course, steps)}"
 }

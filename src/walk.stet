@@ -1,17 +1,17 @@
 // Joins a course's visits into the dog's whole path.
 import ./course { Course, Visit }
 import ./geometry { Point, line_millimeters }
-import ./obstacles { Entrance }
 import ./problems { BadMap, Problem, fail_if_any }
 import ./ring { Ring }
 import ./routes
+import ./traps { Trap }
 import ./turns { Turn }
 
 // `line` runs from where one obstacle ends to where the next begins.
 pub data Route { line: List<Point>, turns: List<Turn> }
 
 // The run between two obstacles. It has two routes if it's just as short to go left as right.
-pub data Leg { routes: List<Route>, millimeters: Int }
+pub data Leg { routes: List<Route>, millimeters: Int, traps: List<Trap> }
 
 // One visit, and the leg that follows it unless it's the last. `through_millimeters` and `curve`
 // are about the obstacle itself.
@@ -38,7 +38,7 @@ fn step(course: Course, ring: Ring, at: Size) -> Step {
   through = course.obstacles[visit.obstacle].line_from(visit.side)
   var leg: Leg? = none
   if course.visits.get(at + 1) is some(next) {
-    leg = leg_between(ring, course.way_out(visit), course.way_in(next)) else {
+    leg = leg_between(course, ring, visit, next) else {
       cell = course.obstacles[next.obstacle].top_left()
       fail BadMap { problems: [Problem { cell, mistake: :walled_off(at + 1) }] }
     }
@@ -63,11 +63,16 @@ fn check_entrances(course: Course, ring: Ring) {
   fail_if_any(problems)
 }
 
-fn leg_between(ring: Ring, way_out: Entrance, way_in: Entrance) -> Leg? {
+fn leg_between(course: Course, ring: Ring, visit: Visit, next: Visit) -> Leg? {
+  (way_out, way_in) = (course.way_out(visit), course.way_in(next))
   found = routes.shortest(ring, way_out, way_in.gate).map(between => {
     line = [way_out.point] + between + [way_in.point]
     Route { line, turns: turns.along(line) }
   })
 
-  Leg { millimeters: line_millimeters((try found.first()).line), routes: found }
+  Leg {
+    millimeters: line_millimeters((try found.first()).line),
+    routes: found,
+    traps: traps.ahead_of(ring, course.obstacles, way_out, next),
+  }
 }

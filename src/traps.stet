@@ -1,0 +1,85 @@
+// Finds the wrong entrances that a dog sees straight ahead as it leaves an obstacle.
+import ./course { Visit }
+import ./geometry { millimeters }
+import ./obstacles { Entrance, Obstacle, Side }
+import ./ring { Ring }
+
+// `visit` is the one that the dog would make by mistake.
+pub data Trap { visit: Visit, millimeters: Int }
+
+const reach = 32  // 8 m
+
+// The entrance is within 8 m and 30° of straight ahead, and it faces the dog.
+spec fn lies_ahead(way_out: Entrance, entrance: Entrance) -> Bool {
+  (heading_x, heading_y) = (way_out.gate.x - way_out.point.x, way_out.gate.y - way_out.point.y)
+  (x, y) = (entrance.point.x - way_out.point.x, entrance.point.y - way_out.point.y)
+  (forward, sideways) = (heading_x * x + heading_y * y, heading_x * y - heading_y * x)
+  x * x + y * y <= (8 * 4) * (8 * 4)
+    and forward > 0
+    and 3 * sideways * sideways <= forward * forward
+    and (entrance.gate.x - entrance.point.x) * x + (entrance.gate.y - entrance.point.y) * y < 0
+}
+
+fn is_ahead(way_out: Entrance, entrance: Entrance) -> Bool {
+  claim result == lies_ahead(way_out, entrance)
+
+  offset = entrance.point.minus(way_out.point)
+  if offset.dot(offset) > reach * reach { return false }
+
+  // The square of the tangent of 30° is a third.
+  (forward, sideways) = (way_out.outward().dot(offset), way_out.outward().cross(offset))
+  forward > 0
+    and 3 * sideways * sideways <= forward * forward
+    and entrance.outward().dot(offset) < 0
+}
+
+fn is_in_sight(ring: Ring, obstacles: [Obstacle], way_out: Entrance, visit: Visit) -> Bool {
+  ring.is_open(obstacles, visit.obstacle, visit.side)
+    and ring.is_clear(way_out.gate, obstacles[visit.obstacle].entrance(visit.side).gate)
+}
+
+fn is_tempting(ring: Ring, obstacles: [Obstacle], way_out: Entrance, visit: Visit) -> Bool {
+  is_ahead(way_out, obstacles[visit.obstacle].entrance(visit.side))
+    and is_in_sight(ring, obstacles, way_out, visit)
+}
+
+// Returns the traps, nearest first. The wrong side of the next obstacle can be one.
+pub fn ahead_of(ring: Ring, obstacles: [Obstacle], way_out: Entrance, next: Visit) -> List<Trap> {
+  // The right entrance is never called a trap, and nor is one that isn't ahead.
+  claim every trap in result {
+    trap.visit != next
+      and trap.visit.obstacle < obstacles.size
+      and lies_ahead(way_out, obstacles[trap.visit.obstacle].entrance(trap.visit.side))
+  }
+
+  // No wrong entrance that's ahead and in sight is missed.
+  claim every visit: Visit {
+    if visit != next
+        and visit.obstacle < obstacles.size
+        and lies_ahead(way_out, obstacles[visit.obstacle].entrance(visit.side))
+        and is_in_sight(ring, obstacles, way_out, visit) {
+      any trap in result { trap.visit == visit }
+    }
+  }
+
+  var traps = List<Trap>()
+  for at in 0..obstacles.size {
+    invariant every visit: Visit {
+      if visit.obstacle < at and visit != next and is_tempting(ring, obstacles, way_out, visit) {
+        any trap in traps { trap.visit == visit }
+      }
+    }
+
+    for side in [Side.front, Side.back] {
+      visit = Visit { obstacle: at, side }
+      if visit != next and is_tempting(ring, obstacles, way_out, visit) {
+        traps.push(Trap {
+          visit,
+          millimeters: millimeters(way_out.point, obstacles[at].entrance(side).point),
+        })
+      }
+    }
+  }
+
+  traps.sorted_by(trap => trap.millimeters)
+}

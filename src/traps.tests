@@ -1,0 +1,51 @@
+import ./geometry { Point }
+import ./sheet
+
+// Returns the traps after number 1, each as its kind and its distance.
+fn traps(text: Str) -> List<(obstacles.Kind, Int)> {
+  map = course.read(sheet.read(text))
+  found = ahead_of(Ring(map.obstacles), map.obstacles, map.way_out(map.visits[0]), map.visits[1])
+  found.map(trap => (map.obstacles[trap.visit.obstacle].kind, trap.millimeters))
+}
+
+test "a trap is at most 8 m ahead" {
+  expect traps("1 |{" ".repeat(15)}|\n\n2 |") == [(:jump, 8000)]
+  expect traps("1 |{" ".repeat(16)}|\n\n2 |") == []
+}
+
+test "a trap is at most 30° to the side" {
+  expect traps("2 |\n\n1 |\n\n         |") == [(:jump, 4032)]
+  expect traps("2 |\n\n1 |\n\n        |") == []
+}
+
+test "the next obstacle isn't a trap, and hides what's behind it" {
+  expect traps("1 |     2 |     |") == []
+}
+
+test "the wrong side or mouth of the next obstacle is a trap" {
+  expect traps("1 |       | 2") == [(:jump, 4000)]
+  expect traps("1 |       ooo\n            o\n        2 ooo") == [(:tunnel, 3750)]
+}
+
+test "what's behind the dog, or turned away from it, isn't a trap" {
+  expect traps("|    1 |\n\n2 |") == []
+  expect traps("1 |     ---\n\n2 |") == []
+  expect traps("        o\n1 |     o\n        o\n2 |") == []
+}
+
+test "the nearest trap comes first" {
+  expect traps("              ####\n1 |\n          ooo\n2 |").map(trap => trap.0)
+    == [:tunnel, :ramp]
+}
+
+type Offset = Int where -40 <= it <= 40
+
+test "straight ahead is what a protractor says" (x: Offset, y: Offset) {
+  (heading_x, heading_y) = each((2, 0), (0, -4), (2, 1), (-1, 2))
+  origin = Point { x: 0, y: 0 }
+  way_out = Entrance { point: origin, gate: Point { x: heading_x, y: heading_y } }
+  bearing = (F64(y).atan2(F64(x)) - F64(heading_y).atan2(F64(heading_x))).to_degrees().abs()
+  meters = F64(x * x + y * y).sqrt() / 4.0
+  expect is_ahead(way_out, Entrance { point: Point { x, y }, gate: origin })
+    == (0.0 < meters <= 8.0 and min(bearing, 360.0 - bearing) <= 30.0)
+}
