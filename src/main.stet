@@ -3,6 +3,7 @@ import cli
 import io
 import system
 import ./course
+import ./drawing
 import ./problems { BadMap }
 import ./report
 import ./sheet { Sheet }
@@ -33,7 +34,8 @@ fn Command.file(self) -> cli.File? {
 
 fn walk_report(map: Sheet) -> Text {
   numbered = course.read(map)
-  report.describe(numbered, walk.steps(numbered))
+  steps = walk.steps(numbered)
+  "{drawing.draw(map, numbered, steps)}\n{report.describe(numbered, steps)}"
 }
 
 fn run(command: Command, text: Str) -> Text {

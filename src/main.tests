@@ -38,6 +38,10 @@ test "walk lists the visits, distances and turns, and --mirror swaps left and ri
     """
   with_tool(() => {
     expect run_command("walk", input: input).stdout == """
+      1: 1 |!...>..2.oooo
+      2:                o
+      3:       |.3.<.!ooo
+
       No  Obstacle                  From  To next  Turns on the way
        1  jump                      W       4.8 m  straight
        2  tunnel 5.0 m, right 180°  W       3.3 m  straight
@@ -50,6 +54,10 @@ test "walk lists the visits, distances and turns, and --mirror swaps left and ri
 
       """
     expect run_command("walk --mirror", input: input).stdout == """
+      1: oooo.2..<...!| 1
+      2: o
+      3: ooo!.>.3.|
+
       No  Obstacle                 From  To next  Turns on the way
        1  jump                     E       4.8 m  straight
        2  tunnel 5.0 m, left 180°  E       3.3 m  straight
