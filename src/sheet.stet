@@ -1,4 +1,5 @@
 // A map as it was typed: its symbols, numbers and notes, before any of them has a meaning.
+import printf
 import ./geometry { Cell }
 import ./problems { Problem, fail_if_any }
 
@@ -26,7 +27,8 @@ pub fn read(text: Str) -> Sheet {
   var sheet = Sheet { symbols: Map(), labels: [], notes: Map() }, problems = List<Problem>()
   for row, line in text.trim_prefix("\u{FEFF}").lines() {
     if line.trim_start().starts_with(";") {
-      sheet.notes[row] = line
+      // Notes are printed, and someone else may have written them.
+      sheet.notes[row] = printf.replace_control_chars(line.replace("\t", " "))
     } else {
       sheet.read_row(row, line.char_list(), edit problems)
     }

@@ -53,3 +53,7 @@ test "mirroring a map twice gives it back" (pieces: List<Piece>) {
   once = read(text).mirrored().text()
   expect read(once).mirrored().text() == read(text).text()
 }
+
+test "a note can't send commands to the terminal" {
+  expect read(";\tå\u{1B}[2J").text() == "; å\u{FFFD}[2J\n"
+}
