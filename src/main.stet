@@ -33,18 +33,25 @@ fn Command.file(self) -> cli.File? {
 }
 
 fn walk_report(map: Sheet) -> Text {
+  // No path is drawn unless every number has been given its one obstacle.
+  claim before drawing.draw(drawn, _, _) { course.read(drawn) returned _ }
+
   numbered = course.read(map)
   steps = walk.steps(numbered)
   "{drawing.draw(map, numbered, steps)}\n{report.describe(numbered, steps)}"
 }
 
+// Walks the map as it was typed first, so that a message points at the right column.
+fn checked_mirror(typed: Sheet) -> Sheet {
+  _ = walk.steps(course.read(typed))
+  typed.mirrored()
+}
+
 fn run(command: Command, text: Str) -> Text {
-  // Every command walks the map as it was typed, so that a message points at the right column.
   typed = sheet.read(text)
-  typed_report = walk_report(typed)
   match command {
-    :walk(options) => if options.mirror { walk_report(typed.mirrored()) } else { typed_report }
-    :mirror(_) => typed.mirrored().text()
+    :walk(options) => walk_report(if options.mirror { checked_mirror(typed) } else { typed })
+    :mirror(_) => checked_mirror(typed).text()
   }
 }
 

@@ -18,12 +18,29 @@ expect_text() {
   grep -qF -- "$2" "$1" || { echo "expected '$2' in $1, but got: $(cat "$1")"; exit 1; }
 }
 
-printf '1 |\n' > in
-printf '| 1\n' > expected
-expect_exit 0 "$PROGRAM" mirror in
-diff expected out
+cat > course <<'MAP'
+; Tisdagsträning
+1 |       2 oooo
+               o
+    4 | 3    ooo
+MAP
+expect_exit 0 "$PROGRAM" walk course
+expect_text out 'tunnel 5.0 m, right 180°'
 
-expect_exit 2 "$PROGRAM" mirror missing
+# Walking the printed mirror image is the same as --mirror, and mirroring it again undoes it.
+"$PROGRAM" mirror course > mirrored
+"$PROGRAM" walk < mirrored > expected
+expect_exit 0 "$PROGRAM" walk --mirror course
+expect_text out 'tunnel 5.0 m, left 180°'
+diff expected out
+"$PROGRAM" mirror mirrored | diff course -
+
+echo '| 1 |' > ambiguous
+expect_exit 1 "$PROGRAM" walk ambiguous
+expect_text err 'could belong to'
+test ! -s out
+
+expect_exit 2 "$PROGRAM" walk missing
 expect_text err 'no such file or folder'
 
 expect_exit 0 "$PROGRAM" --help

@@ -1,0 +1,17 @@
+#!/bin/sh
+# Runs the built program, $PROGRAM, on maps far larger than any ring.
+set -eu
+
+# 10,000 jumps in 100 rows, so the dog has to find its way back between the rows.
+awk 'BEGIN { for (n = 1; n <= 10000; n++) printf "%12d |%s", n, n % 100 ? "" : "\n\n\n\n" }' > jumps
+"$PROGRAM" walk jumps > out
+grep -q '^10000  jump  *W  *finish$' out
+
+awk 'BEGIN { printf "1 "; for (n = 0; n < 200000; n++) printf "o"; print "" }' > tunnel
+"$PROGRAM" walk tunnel > out
+grep -q '^Length: 100000.0 m$' out
+
+# Mirroring draws no path, so the empty ground between two far corners costs nothing.
+awk 'BEGIN { print "1 |"; for (n = 0; n < 100000; n++) print ""; for (n = 0; n < 100000; n++) printf " "; print "2 |" }' > sparse
+"$PROGRAM" mirror sparse > out
+test "$(tail -n 1 out)" = '| 2'
