@@ -2,10 +2,20 @@
 # Runs the built program, $PROGRAM, on maps far larger than any ring.
 set -eu
 
-# 10,000 jumps in 100 rows, so the dog has to find its way back between the rows.
-awk 'BEGIN { for (n = 1; n <= 10000; n++) printf "%12d |%s", n, n % 100 ? "" : "\n\n\n\n" }' > jumps
+# 10,000 jumps in 100 rows, numbered back and forth.
+awk 'BEGIN {
+  for (row = 0; row < 100; row++) {
+    for (at = 1; at <= 100; at++) printf "%12d |", row * 100 + (row % 2 ? 101 - at : at)
+    printf "\n\n\n\n"
+  }
+}' > jumps
 "$PROGRAM" walk jumps > out
 grep -q '^10000  jump  *W  *finish$' out
+
+# 900 jumps in 30 rows, all numbered from the left, so 29 legs thread 200 m back between the rows.
+awk 'BEGIN { for (n = 1; n <= 900; n++) printf "%12d |%s", n, n % 30 ? "" : "\n\n\n\n" }' > jumps
+"$PROGRAM" walk jumps > out
+grep -q '^900  jump  *W  *finish$' out
 
 awk 'BEGIN { printf "1 "; for (n = 0; n < 200000; n++) printf "o"; print "" }' > tunnel
 "$PROGRAM" walk tunnel > out
