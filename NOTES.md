@@ -20,3 +20,25 @@ SPEC.md is a brief, and came with no map from the club. These answers are ours, 
 5. Between two obstacles, the path never runs through an obstacle.
 6. I'm warned of every wrong entrance that's near, straight ahead and in plain sight, and the right
    entrance is never called a trap.
+
+## Other rules
+- The dog crosses a jump in the middle of its bar and at right angles. It's lined up for one cell
+  before and after every obstacle, and doesn't slice.
+- An obstacle fills its characters' cells, and a route that goes round it turns in the middle of the
+  cell off its corner. Numbers are in nobody's way, and the map's edge isn't a fence.
+- A number shows a side only if its first and last characters are both nearer to the same entrance.
+  One that's in line with a bar, or halfway along a tunnel or a ramp, is reported.
+- The numbers have to run from 1, with none missing or repeated.
+- Tunnels that touch are one shape, and so are ramps. Nothing crosses, so a tunnel can't run under
+  a ramp.
+- A course is refused if another obstacle blocks a way in or out that it uses, or walls off a leg.
+- Mistakes are reported a stage at a time: characters, shapes, where the numbers are, their order,
+  blocked entrances, and the first leg that's walled off. `mirror` refuses the same maps as `walk`.
+- Bends to the same side add up to one turn. A tunnel shows only what all its bends add up to.
+  Turning straight back, which takes a very cramped map, is called `about`.
+- The length runs from the first obstacle's entrance to the last one's exit. It's rounded once, so
+  it can differ a little from the sum of the rows. There are no traps after the last obstacle.
+- Mistakes are placed in the map as it was typed. With `--mirror`, traps are placed in the mirrored
+  map, which is flipped between its own leftmost and rightmost characters.
+- A note's line counts as a line of empty ground. Its control characters are replaced when it's
+  printed. Outside a note, a tab is refused, and a no-break space is a space.
