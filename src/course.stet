@@ -12,10 +12,16 @@ pub data Visit { obstacle: Size, side: Side }
 pub data Course { obstacles: List<Obstacle>, visits: List<Visit> }
 
 pub fn Course.way_in(self, visit: Visit) -> Entrance {
+  spec obstacle = @obstacles[visit.obstacle]
+  claim result == if visit.side is :front { obstacle.front } else { obstacle.back }
+
   @obstacles[visit.obstacle].entrance(visit.side)
 }
 
 pub fn Course.way_out(self, visit: Visit) -> Entrance {
+  spec obstacle = @obstacles[visit.obstacle]
+  claim result == if visit.side is :front { obstacle.back } else { obstacle.front }
+
   @obstacles[visit.obstacle].entrance(visit.side.opposite())
 }
 

@@ -34,6 +34,11 @@ pub fn steps(course: Course) -> List<Step> {
 fn step(course: Course, ring: Ring, at: Size) -> Step {
   claim if succeeds { result.visit == course.visits[at] }
 
+  // The visit that comes next on the course is never among the traps.
+  claim if succeeds and result.leg is some(onward) {
+    every trap in onward.traps { trap.visit != course.visits[at + 1] }
+  }
+
   visit = course.visits[at]
   through = course.obstacles[visit.obstacle].line_from(visit.side)
   var leg: Leg? = none
