@@ -9,6 +9,10 @@ import ./walk { Leg, Step }
 // Names the direction of a step as on a compass, with north at the top of the map. Every slanted
 // step has two letters, since obstacles run either straight or along the characters' diagonals.
 fn compass(step: Point) -> Text {
+  // y grows down the map, which is south.
+  claim result.has('N') == (step.y < 0) and result.has('S') == (step.y > 0)
+  claim result.has('W') == (step.x < 0) and result.has('E') == (step.x > 0)
+
   north_south = if step.y < 0 { "N" } else if step.y > 0 { "S" } else { "" }
   east_west = if step.x < 0 { "W" } else if step.x > 0 { "E" } else { "" }
   "{north_south}{east_west}"
