@@ -48,6 +48,21 @@ fn checked_mirror(typed: Sheet) -> Sheet {
 }
 
 fn run(command: Command, text: Str) -> Text {
+  // Whatever the command, there's no output unless the map as it was typed can be walked.
+  claim if succeeds {
+    sheet.read(text) returns map
+      and course.read(map) returns numbered
+      and walk.steps(numbered) returns _
+  }
+
+  // And `mirror` refuses no map that can be.
+  claim if command is :mirror(_)
+      and sheet.read(text) returns map
+      and course.read(map) returns numbered
+      and walk.steps(numbered) returns _ {
+    succeeds
+  }
+
   typed = sheet.read(text)
   match command {
     :walk(options) => walk_report(if options.mirror { checked_mirror(typed) } else { typed })
@@ -64,6 +79,12 @@ fn report_error(exit_code: u8, message: Str) -> u8 {
 }
 
 fn main() -> u8 {
+  // A map that's refused prints no path, nor anything else but its mistakes.
+  claim if run failed _ { result == 1 and io.printed() == "" }
+  claim every run(_, _) returned answer {
+    if result == 0 { io.printed() == answer }
+  }
+
   command = cli.read<Command>("agility") catch e { return cli.report(e) }
   input = read_input(command.file()) catch e { return report_error(2, "{e}") }
   text = input.utf8() else return report_error(2, "the map isn't UTF-8 text")

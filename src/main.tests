@@ -99,3 +99,22 @@ test "walk says where each trap is" with scenarios {
       """)
   })
 }
+
+test "every command refuses a course that can't be run, in the same words" with scenarios {
+  walled_off = """
+    1 |   ---------
+          |       |
+          |  2 |  |
+          |       |
+          ---------
+    """
+  (input, message) = each(
+    ("1 ooooo|", "line 1, column 3: another obstacle blocks the way out of number 1"),
+    ("   1\n|ooooooo", "line 2, column 2: another obstacle blocks the way into number 1"),
+    (walled_off, "line 3, column 12: the dog can't get from number 1 to number 2"),
+  )
+  with_tool(() => {
+    expect run_command(each("walk", "walk --mirror", "mirror"), input: input)
+      == CommandResult { exit_code: 1, stderr: "agility: {message}\n" }
+  })
+}
