@@ -1,5 +1,6 @@
 // These tests run the real main on a simulated machine.
 import server/scenarios { CommandResult, run_command, write_file }
+import ./maps
 
 fn with_tool(scene: fn()) {
   scenarios.run(main, autostart: false, files: [("course", "1 |\n")], scene)
@@ -117,4 +118,37 @@ test "every command refuses a course that can't be run, in the same words" with 
     expect run_command(each("walk", "walk --mirror", "mirror"), input: input)
       == CommandResult { exit_code: 1, stderr: "agility: {message}\n" }
   })
+}
+
+// Returns each number's row of a report as its columns, followed by the line with the length.
+fn listing(output: Str) -> List<List<Text>> {
+  [_, table_text, totals] = output.split_text("\n\n") else panic("a walk has three parts")
+  rows = table_text.lines()[1..] + [totals.lines()[0]]
+  rows.map(
+    row => row.split_text("  ").filter(part => not part.is_blank()).map(part => "{part.trim()}")
+  )
+}
+
+fn swap_words(text: Str, a: Str, b: Str) -> Text {
+  text.replace(a, "?").replace(b, a).replace("?", b)
+}
+
+// Of two equal ways the left one is printed first, so they change places too.
+fn seen_in_mirror(column: Str) -> Text {
+  swap_words(swap_words(column, "left", "right"), "E", "W")
+    .split_text(" OR ")
+    .reversed()
+    .join(" OR ")
+}
+
+test "--mirror prints the same rows and length, with left and right swapped" (seed: u32) {
+  for text in [maps.tidy_map(seed).0, maps.cramped_map(seed)] {
+    plain = run(:walk(Walk { file: none, mirror: false }), text)
+    mirrored = run(:walk(Walk { file: none, mirror: true }), text)
+    expect listing(mirrored) == listing(plain).map(row => row.map(column => seen_in_mirror(column)))
+
+    // It's also the walk of the map that `mirror` prints.
+    shared_map = run(:mirror(Mirror { file: none }), text)
+    expect run(:walk(Walk { file: none, mirror: false }), shared_map) == mirrored
+  }
 }

@@ -1,5 +1,6 @@
 // Slow, plain versions of the geometry, which share no code with the real ones.
 import ./geometry { Cell, Point }
+import ./obstacles { Entrance, Obstacle }
 
 // A line misses a box only if it's wholly beside, above or below it, or has all four of the box's
 // corners on one side.
@@ -30,4 +31,52 @@ pub fn is_reachable(filled: [Cell], a: Point, b: Point, size: Int) -> Bool {
   }
 
   false
+}
+
+// Each straight part is rounded up to a whole millimeter.
+pub fn millimeters(line: [Point]) -> Int {
+  var total = 0
+  for at in 1..line.size {
+    (x, y) = (250 * (line[at].x - line[at - 1].x), 250 * (line[at].y - line[at - 1].y))
+    root = (x * x + y * y).isqrt()
+    total += if root * root == x * x + y * y { root } else { root + 1 }
+  }
+
+  total
+}
+
+// What a compass shows on the way from a to b, in degrees clockwise from the top of the map.
+fn bearing(a: Point, b: Point) -> F64 { F64(b.x - a.x).atan2(F64(a.y - b.y)).to_degrees() }
+
+// The turn from one bearing to another, in thousandths of a degree to the right.
+fn swing(from: F64, to: F64) -> Int {
+  thousandths = ((to - from) * 1000.0).round().to_int() else panic("a bearing is finite")
+  180_000 - (180_000 - thousandths).floor_mod(360_000)
+}
+
+// Returns the swing at each place where the line bends.
+pub fn swings(line: [Point]) -> List<Int> {
+  var bearings = List<F64>(), found = List<Int>()
+  for at in 1..line.size {
+    if line[at] != line[at - 1] { bearings.push(bearing(line[at - 1], line[at])) }
+  }
+
+  for at in 1..bearings.size { found.push(swing(bearings[at - 1], bearings[at])) }
+  found.filter(angle => angle != 0)
+}
+
+// Whether the dog would be tempted by this entrance of `obstacles[owner]`, as rule 6 has it.
+pub fn is_trap(obstacles: [Obstacle], way_out: Entrance, owner: Int, entrance: Entrance) -> Bool {
+  if not (0 < millimeters([way_out.point, entrance.point]) <= 8000) { return false }
+  toward = bearing(way_out.point, entrance.point)
+  if swing(bearing(way_out.point, way_out.gate), toward).abs() > 30_000 { return false }
+  if swing(toward, bearing(entrance.gate, entrance.point)).abs() >= 90_000 { return false }
+  for at, obstacle in obstacles {
+    for cell in obstacle.cells {
+      if touches(way_out.gate, entrance.gate, cell) { return false }
+      if at != owner and touches(entrance.gate, entrance.point, cell) { return false }
+    }
+  }
+
+  true
 }

@@ -1,3 +1,6 @@
+import ./maps
+import ./models
+import ./obstacles { Entrance, Obstacle, Side }
 import ./sheet
 
 fn described(text: Str) -> Text {
@@ -69,4 +72,128 @@ test meters {
   49   => "0.0 m"
   50   => "0.1 m"
   9950 => "10.0 m"
+}
+
+// The rest of this file writes a report again from the plain models. It takes the visits and the
+// routes' lines from the real walk, and works out everything else for itself.
+
+fn plain_meters(millimeters: Int) -> Text {
+  "{((F64(millimeters) / 100.0).round() / 10.0).to_fixed(1)} m"
+}
+
+fn plain_turn(hand: Str, angle: Int) -> Text? {
+  if angle.abs() < 500 { none } else { "{hand} {(F64(angle.abs()) / 1000.0).round()}°" }
+}
+
+fn plain_hand(swing: Int) -> Str {
+  if swing == 180_000 { "about" } else if swing < 0 { "left" } else { "right" }
+}
+
+fn plain_turns(line: [Point]) -> Text {
+  runs = models.swings(line).chunks_by(swing => plain_hand(swing)).map(run => copy run)
+  words = runs.filter_map(run => plain_turn(plain_hand(run[0]), run.sum()))
+  if words.is_empty() { "straight" } else { words.join(", ") }
+}
+
+fn plain_from(way_in: Entrance) -> Str {
+  names = [["NW", "N", "NE"], ["W", "", "E"], ["SW", "S", "SE"]]
+  names[(way_in.gate.y - way_in.point.y).sign() + 1][(way_in.gate.x - way_in.point.x).sign() + 1]
+}
+
+// Returns the way in and the way out.
+fn plain_ends(obstacle: Obstacle, side: Side) -> (Entrance, Entrance) {
+  if side is :front { (obstacle.front, obstacle.back) } else { (obstacle.back, obstacle.front) }
+}
+
+fn plain_through(obstacle: Obstacle, side: Side) -> List<Point> {
+  if obstacle.kind is :jump { return [] }
+  (way_in, way_out) = plain_ends(obstacle, side)
+  cells = if side is :front { obstacle.cells } else { obstacle.cells.reversed() }
+  [way_in.point]
+    + cells.map(cell => Point { x: 2 * cell.column, y: 4 * cell.row })
+    + [way_out.point]
+}
+
+fn plain_obstacle(obstacle: Obstacle, side: Side) -> Text {
+  if obstacle.kind is :jump { return "jump" }
+  through = plain_through(obstacle, side)
+  swing = models.swings(through).sum()
+  curve = plain_turn(if swing < 0 { "left" } else { "right" }, swing).map(turn => ", {turn}")
+  "{obstacle.kind.name} {plain_meters(models.millimeters(through))}{curve else ""}"
+}
+
+fn plain_traps(all: [Obstacle], way_out: Entrance, next: Visit) -> List<Text> {
+  var found = List<(Int, Text)>()
+  for at, obstacle in all {
+    for side in Side.all {
+      (entrance, _) = plain_ends(obstacle, side)
+      is_right = at == next.obstacle and side == next.side
+      if is_right or not models.is_trap(all, way_out, at, entrance) { continue }
+
+      // A jump is named by its first character, and anything else by the one at that end.
+      cells = obstacle.cells
+      cell = if obstacle.kind is :jump {
+        cells.sorted()[0]
+      } else if side is :front {
+        cells[0]
+      } else {
+        cells[cells.size - 1]
+      }
+
+      wrong = if obstacle.kind is :jump {
+        "wrong side of the next "
+      } else {
+        "wrong end of the next "
+      }
+
+      name = "{if at == next.obstacle { wrong } else { "" }}{obstacle.kind.name}"
+      gap = models.millimeters([way_out.point, entrance.point])
+      place = "line {cell.row + 1}, column {cell.column + 1}"
+      found.push((gap, "the {name} at {place}, {plain_meters(gap)} ahead"))
+    }
+  }
+
+  found.sorted_by(trap => trap.0).map(trap => trap.1)
+}
+
+// Returns the report's lines, with one space between their words.
+fn plain_report(numbered: Course, steps: [Step]) -> List<Text> {
+  var rows: List<Text> = ["No Obstacle From To next Turns on the way"]
+  var traps = List<Text>(), length = 0
+  for at, visit in numbered.visits {
+    obstacle = numbered.obstacles[visit.obstacle]
+    (way_in, way_out) = plain_ends(obstacle, visit.side)
+    start = "{at + 1} {plain_obstacle(obstacle, visit.side)} {plain_from(way_in)}"
+    length += models.millimeters(plain_through(obstacle, visit.side))
+    next = numbered.visits.get(at + 1) else {
+      rows.push("{start} finish")
+      break
+    }
+
+    leg = steps[at].leg else panic("only the last step has no leg")
+    run = models.millimeters(leg.routes[0].line)
+    var ways = List<Text>()
+    for route in leg.routes {
+      expect models.millimeters(route.line) == run
+      ways.push_unique(plain_turns(route.line))
+    }
+
+    length += run
+    rows.push("{start} {plain_meters(run)} {ways.join(" OR ")}")
+    for trap in plain_traps(numbered.obstacles, way_out, next) {
+      traps.push("after {at + 1}: {trap}")
+    }
+  }
+
+  rows.extend(["", "Length: {plain_meters(length)}"])
+  rows.push(if traps.is_empty() { "Traps: none" } else { "Traps:" })
+  rows + traps
+}
+
+test "a generated map's report is word for word the plain one" (seed: u32) {
+  for text in [maps.tidy_map(seed).0, maps.cramped_map(seed)] {
+    (numbered, steps) = maps.walked(text)
+    expect describe(numbered, steps).lines().map(line => line.words().list().join(" "))
+      == plain_report(numbered, steps)
+  }
 }
