@@ -81,7 +81,7 @@ pub fn cramped_map(seed: u32) -> Text {
     }
 
     (numbered, _) = walked(tried.text()) catch BadMap(_) {
-      expect walked(mirrored(tried.text())) fails BadMap { .. }
+      expect walked_in_mirror(tried.text()) fails BadMap { .. }
       continue
     }
 
@@ -98,3 +98,8 @@ pub fn walked(text: Str) -> (Course, List<Step>) {
 }
 
 pub fn mirrored(text: Str) -> Text { sheet.read(text).mirrored().text() }
+
+fn walked_in_mirror(text: Str) -> (Course, List<Step>) { walked(mirrored(text)) }
+
+// With these seeds a scrap lands on the 1 of a 10. That leaves a 0, so the map can't even be read.
+test "a scrap may spoil a number" { expect walked(cramped_map(each(524400, 2293779))) succeeds }
