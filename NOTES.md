@@ -9,7 +9,8 @@ SPEC.md is a brief, and came with no map from the club. These answers are ours, 
 - **What are "nearby" and "straight ahead"?** Within 8 m, and within 30° of the way that the dog
   faces as it leaves an obstacle.
 - **Which way does the dog turn when both ways are equally long?** Both are reported. A symmetric
-  map is its own mirror image, so choosing one would break rule 4.
+  map is its own mirror image, so choosing one would break rule 4. Of three or more, the leftmost
+  and the rightmost are.
 
 ## Rules that must always hold
 1. My dog takes the obstacles in the order of their numbers, and enters each from the side where I
@@ -35,7 +36,7 @@ SPEC.md is a brief, and came with no map from the club. These answers are ours, 
 - Mistakes are reported a stage at a time: characters, shapes, where the numbers are, their order,
   blocked entrances, and the first leg that's walled off. `mirror` refuses the same maps as `walk`.
 - Bends to the same side add up to one turn. A tunnel shows only what all its bends add up to.
-  Turning straight back, which takes a very cramped map, is called `about`.
+  Turning straight back, as between the visits in `1 | 2`, is called `about`.
 - The length runs from the first obstacle's entrance to the last one's exit. It's rounded once, so
   it can differ a little from the sum of the rows. There are no traps after the last obstacle.
 - Mistakes are placed in the map as it was typed. With `--mirror`, traps are placed in the mirrored

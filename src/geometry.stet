@@ -82,6 +82,16 @@ pub fn line_millimeters(line: [Point]) -> Int {
   total
 }
 
+pub fn line_micrometers(line: [Point]) -> Int {
+  var total = 0
+  for at in 1..line.size {
+    length = F64(distance_squared(line[at - 1], line[at])).sqrt() * millimeters_per_unit * 1000.0
+    total += length.ceil().to_int() else panic("the root of an Int fits in one")
+  }
+
+  total
+}
+
 // Two mirrored points have xs that add up to twice the mirror line's. For two steps, that sum is 0.
 pub spec fn are_mirrored(a: Point, b: Point, x_sum: Int) -> Bool {
   a.x + b.x == x_sum and a.y == b.y

@@ -33,11 +33,15 @@ pub fn is_reachable(filled: [Cell], a: Point, b: Point, size: Int) -> Bool {
   false
 }
 
-// Each straight part is rounded up to a whole millimeter.
-pub fn millimeters(line: [Point]) -> Int {
+pub fn millimeters(line: [Point]) -> Int { length(line, quarter_meter: 250) }
+pub fn micrometers(line: [Point]) -> Int { length(line, quarter_meter: 250_000) }
+
+// Each straight part is rounded up to a whole unit.
+fn length(line: [Point], quarter_meter: Int) -> Int {
   var total = 0
   for at in 1..line.size {
-    (x, y) = (250 * (line[at].x - line[at - 1].x), 250 * (line[at].y - line[at - 1].y))
+    x = quarter_meter * (line[at].x - line[at - 1].x)
+    y = quarter_meter * (line[at].y - line[at - 1].y)
     root = (x * x + y * y).isqrt()
     total += if root * root == x * x + y * y { root } else { root + 1 }
   }

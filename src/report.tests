@@ -52,6 +52,15 @@ test "two ways that are equally short are both printed, the left one first" {
   expect first_row("1,2 |") == "1 jump W 4.0 m left 360° OR right 360°"
 }
 
+test "two equal ways are both printed even if they join up before the next obstacle" {
+  expect first_row("      -\n  2|\n       1|")
+    == "1 jump W 6.6 m left 196°, right 196° OR right 360°"
+}
+
+test "of more than two equal ways, the leftmost and the rightmost are printed" {
+  expect first_row("2|\n      1|") == "1 jump W 7.1 m left 194°, right 194° OR right 360°"
+}
+
 test "every trap after an obstacle is printed, nearest first" {
   expect described("              ####\n1 |\n          ooo\n2 |").ends_with("""
     Traps:

@@ -1,9 +1,10 @@
 // Finds the shortest way from one obstacle to the next, round whatever is between them.
-import ./geometry { Point, line_millimeters, millimeters }
+import ./geometry { Point, line_micrometers, line_millimeters, millimeters }
 import ./obstacles { Entrance }
 import ./ring { Ring }
+import ./turns
 
-// Which of several equally short routes a search prefers, as the dog sees them when it sets off.
+// Which of several equally short routes a search prefers, as the dog sees them where they part.
 table Lean | sign: Int {
   left     | 1
   right    | -1
@@ -63,19 +64,43 @@ fn search(
     if here == goal { return route_to(nodes, current) }
 
     nodes[current].is_settled = true
-    for edit node in nodes {
-      if node.is_settled { continue }
-      length = so_far + millimeters(here, node.point)
-      if node.so_far is some(best) and best <= length { continue }
-      if ring.is_clear(here, node.point) {
-        node.so_far = length
-        node.previous = current
+    for at in 0..nodes.size {
+      if nodes[at].is_settled { continue }
+      there = nodes[at].point
+      length = so_far + millimeters(here, there)
+      if nodes[at].so_far is some(best) {
+        if best < length { continue }
+        if best == length
+            and rank(route_to(nodes, at), way_out, lean)
+              <= rank(route_to(nodes, current) + [there], way_out, lean) {
+          continue
+        }
+      }
+
+      if ring.is_clear(here, there) {
+        nodes[at].so_far = length
+        nodes[at].previous = current
       }
     }
   }
 }
 
-// Returns the position of the node to settle next, and the length of the route to it.
+// Chooses between routes that are the same to the millimeter. On a long leg a needless bend can add
+// less than that, so a finer length comes first. Then the route that's further to the lean's side
+// has the lower rank. The last 0 is for running straight on, between a left turn and a right one.
+fn rank(route: [Point], way_out: Entrance, lean: Lean) -> List<Int> {
+  angles = turns.bends([way_out.point] + route).map(bend => match bend.hand {
+    :left => -lean.sign * bend.angle
+    :right => lean.sign * bend.angle
+    :about => 0
+  })
+
+  [line_micrometers(route)] + angles + [0]
+}
+
+// Returns the position of the node to settle next, and the length of the route to it. Of nodes that
+// promise the same, the nearer comes first, so none is settled before all its best routes are
+// known.
 fn most_promising(nodes: [Node], way_out: Entrance, goal: Point, lean: Lean) -> (Size, Int)? {
   var open = List<(Size, Int)>()
   for at, node in nodes {
@@ -87,6 +112,7 @@ fn most_promising(nodes: [Node], way_out: Entrance, goal: Point, lean: Lean) -> 
     offset = nodes[at].point.minus(way_out.gate)
     (
       so_far + millimeters(nodes[at].point, goal),
+      so_far,
       lean.sign * heading.cross(offset),
       heading.dot(offset),
     )

@@ -28,34 +28,70 @@ test "a long detour is found, and a walled-in place isn't reached" {
   expect routes("|  ---\n   | |\n   ---", 8, 4) == []
 }
 
+test "a bend that adds less than a millimeter doesn't make a second way" {
+  expect routes("{" ".repeat(400)}|\n\n\n\n |", 0, 16) == [[(802, 0), (802, 4), (0, 12), (0, 16)]]
+}
+
 const size = 9
 
-// The shortest length from the first point to the second by way of any others, as Bellman and Ford
-// would find it.
-fn plain_shortest(points: [Point], filled: [Cell]) -> Int? {
-  var lengths = Map.of_pairs([(0, 0)]), edges = List<(Int, Int)>()
-  for a in 0..points.size {
-    for b in 0..points.size {
-      if not filled.any(cell => models.touches(points[a], points[b], cell)) { edges.push((a, b)) }
+// The middle of each free cell that's off the corner of a filled one, as NOTES.md has it.
+fn plain_corners(filled: [Cell]) -> List<Point> {
+  var corners = List<Point>()
+  for row in -1..=size {
+    for column in -1..=size {
+      is_corner = not filled.has(Cell { row, column }) and filled.any(cell => {
+        (cell.row - row).abs() == 1
+          and (cell.column - column).abs() == 1
+          and not filled.has(Cell { row, column: cell.column })
+          and not filled.has(Cell { row: cell.row, column })
+      })
+
+      if is_corner { corners.push(Point { x: 2 * column, y: 4 * row }) }
+    }
+  }
+
+  corners
+}
+
+// Returns every shortest route that turns only at corners. It finds the lengths as Bellman and Ford
+// would, and then follows each edge that's on a shortest way.
+fn plain_routes(start: Point, goal: Point, filled: [Cell]) -> List<List<Point>> {
+  points = Set.of([start, goal] + plain_corners(filled)).keys()
+  var lengths = Map.of_pairs([(start, 0)]), edges = List<(Point, Point, Int)>()
+  for a in points {
+    for b in points {
+      if a != b and not filled.any(cell => models.touches(a, b, cell)) {
+        edges.push((a, b, models.millimeters([a, b])))
+      }
     }
   }
 
   for _ in points {
-    for (a, b) in edges {
-      length = (lengths.get(a) else continue) + millimeters(points[a], points[b])
+    for (a, b, step) in edges {
+      length = (lengths.get(a) else continue) + step
       if length < (lengths.get(b) else Int.max_value()) { lengths[b] = length }
     }
   }
 
-  lengths.get(1)
+  var found = List<List<Point>>(), pending: List<List<Point>> = [[goal]]
+  while pending.pop() is some(route) {
+    if route[0] == start { found.push(route) }
+    for (a, b, step) in edges {
+      if b == route[0] and lengths.get(a) is some(length) and lengths.get(b) == length + step {
+        pending.push([a] + route)
+      }
+    }
+  }
+
+  finest = found.map(route => models.micrometers(route)).min()
+  found.filter(route => models.micrometers(route) == finest)
 }
 
-test "among scattered bars, a route is clear and shortest, and is found if there is one" (
-  seed: u32,
-) {
+// Scatters up to `most` bars, and checks the routes between two of their gates.
+fn expect_plain_routes(seed: u32, most: Int) {
   var rng = random.new(seed), symbols = Map<Cell, Symbol>()
   bars: List<Symbol> = [:level_bar, :upright_bar, :rising_bar, :falling_bar]
-  for _ in 0..=rng.below(35) {
+  for _ in 0..=rng.below(most) {
     symbols[Cell { row: rng.below(size), column: rng.below(size) }] = bars[rng.below(4)]
   }
 
@@ -69,12 +105,28 @@ test "among scattered bars, a route is clear and shortest, and is found if there
   goal = open[rng.below(open.size)].gate
 
   routes = shortest(ring, way_out, goal)
+  best = plain_routes(way_out.gate, goal, filled)
   expect (routes.size > 0) == models.is_reachable(filled, way_out.gate, goal, size)
   for route in routes {
     expect route.first() == way_out.gate and route.last() == goal
-    expect line_millimeters(route) == plain_shortest([way_out.gate, goal] + ring.corners, filled)
+    expect line_millimeters(route) == models.millimeters(best[0])
     for at in 1..route.size {
       expect not filled.any(cell => models.touches(route[at - 1], route[at], cell))
     }
   }
+
+  // The first route is the leftmost of all that are shortest, and the last is the rightmost.
+  bends = routes.map(route => models.swings([way_out.point] + route) + [0])
+  choices = best.map(route => models.swings([way_out.point] + route) + [0])
+  expect bends.first() == choices.min() and bends.last() == choices.max()
+}
+
+test "among scattered bars, a route is clear and shortest, and is found if there is one" (
+  seed: u32,
+) {
+  expect_plain_routes(seed, most: 35)
+}
+
+test "among a few bars, where ties are common, both ways are found" (seed: u32) {
+  for offset in 0..20 { expect_plain_routes(seed +% u32(offset), most: 5) }
 }

@@ -53,17 +53,22 @@ pub proof fn mirroring_swaps_a_turn(
   claim is_straight_on(before, after) == is_straight_on(mirror_before, mirror_after)
 }
 
-// Returns the line's turns in order. Bends to the same side, one after another, make one turn.
-pub fn along(line: [Point]) -> List<Turn> {
-  var points = copy line, bends = List<Turn>()
+// Returns a turn for each place where the line bends.
+pub fn bends(line: [Point]) -> List<Turn> {
+  var points = copy line, found = List<Turn>()
   points.dedup()
   for at in 1..points.size - 1 {
     if turn(points[at].minus(points[at - 1]), points[at + 1].minus(points[at])) is some(bend) {
-      bends.push(bend)
+      found.push(bend)
     }
   }
 
-  bends
+  found
+}
+
+// Returns the line's turns in order. Bends to the same side, one after another, make one turn.
+pub fn along(line: [Point]) -> List<Turn> {
+  bends(line)
     .chunks_by(bend => bend.hand)
     .map(run => Turn { hand: run[0].hand, angle: run.sum(bend => bend.angle) })
 }
