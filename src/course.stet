@@ -58,6 +58,23 @@ spec fn shows(label: Label, obstacles: [Obstacle], visit: Visit) -> Bool {
     }
 }
 
+spec fn is_ambiguous(label: Label, obstacles: [Obstacle]) -> Bool {
+  any second in 0..obstacles.size {
+    could_belong(label, obstacles[second])
+      and any first in 0..second { could_belong(label, obstacles[first]) }
+  }
+}
+
+spec fn reports_ambiguity(problem: Problem, label: Label) -> Bool {
+  problem.cell == label.start and problem.mistake is :ambiguous(text, _) and text == label.text
+}
+
+spec fn is_typed(number: Int, labels: [Label]) -> Bool {
+  any label in labels {
+    any typed in label.numbers { typed == number }
+  }
+}
+
 fn is_beside(label: Label, obstacle: Obstacle) -> Bool {
   claim result == could_belong(label, obstacle)
 
@@ -87,6 +104,10 @@ fn visit_of(label: Label, obstacles: [Obstacle]) -> Visit {
     if shows(label, obstacles, visit) { succeeds }
   }
 
+  claim if is_ambiguous(label, obstacles) {
+    fails Problem(problem) and reports_ambiguity(problem, label)
+  }
+
   cell = label.start
   first = obstacles.find_where(obstacle => is_beside(label, obstacle))
     else fail Problem { cell, mistake: :stray(label.text) }
@@ -113,8 +134,20 @@ fn visits_of(labels: [Label], obstacles: [Obstacle]) -> List<Visit> {
       and every at in 0..labels.size { shows(labels[at], obstacles, result[at]) }
   }
 
+  claim every label in labels {
+    if is_ambiguous(label, obstacles) {
+      fails BadMap(bad) and any problem in bad.problems { reports_ambiguity(problem, label) }
+    }
+  }
+
   var visits = List<Visit>(), problems = List<Problem>()
   for done, label in labels {
+    invariant every at in 0..done {
+      if is_ambiguous(labels[at], obstacles) {
+        any problem in problems { reports_ambiguity(problem, labels[at]) }
+      }
+    }
+
     invariant if problems.is_empty() {
       visits.size == done and every at in 0..done { shows(labels[at], obstacles, visits[at]) }
     }
@@ -139,8 +172,13 @@ fn running_order(labels: [Label]) -> List<Size> {
     }
   }
 
+  claim if succeeds {
+    every at in 0..result.size { is_typed(at + 1, labels) }
+  }
+
   var positions = Map<Int, Size>(), problems = List<Problem>()
   for done, label in labels {
+    invariant every number, _ in positions { is_typed(number, labels) }
     invariant if problems.is_empty() {
       every at in 0..done {
         every number in labels[at].numbers { positions.get(number) == at }
@@ -189,6 +227,22 @@ pub fn read(sheet: Sheet) -> Course {
     every label in sheet.labels {
       every number in label.numbers {
         number <= result.visits.size and shows(label, result.obstacles, result.visits[number - 1])
+      }
+    }
+  }
+
+  // There's no visit beyond those, and the obstacles are all that the map shows.
+  claim if succeeds {
+    obstacles.recognize(sheet.symbols) returns shapes
+      and result.obstacles == shapes
+      and every at in 0..result.visits.size { is_typed(at + 1, sheet.labels) }
+  }
+
+  // Once the shapes are sound, every number that could belong to two of them is reported as such.
+  claim if obstacles.recognize(sheet.symbols) returns shapes {
+    every label in sheet.labels {
+      if is_ambiguous(label, shapes) {
+        fails BadMap(bad) and any problem in bad.problems { reports_ambiguity(problem, label) }
       }
     }
   }

@@ -26,6 +26,9 @@ pub data BadMap { problems: List<Problem> }
 
 pub fn fail_if_any(problems: [Problem]) {
   claim fails == (problems.size > 0)
+  claim if fails BadMap(bad) {
+    every problem in problems { bad.problems.has(problem) }
+  }
 
   if problems.size > 0 {
     fail BadMap {
