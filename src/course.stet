@@ -75,6 +75,21 @@ spec fn is_typed(number: Int, labels: [Label]) -> Bool {
   }
 }
 
+spec fn is_clear(label: Label, obstacles: [Obstacle]) -> Bool {
+  any visit: Visit { shows(label, obstacles, visit) }
+}
+
+// The numbers run from 1, with none left out or repeated.
+spec fn counts_up(labels: [Label]) -> Bool {
+  is_typed(1, labels) and every at, label in labels {
+    every place, number in label.numbers {
+      (number == 1 or is_typed(number - 1, labels))
+        and not label.numbers[..place].has(number)
+        and every earlier in 0..at { not labels[earlier].numbers.has(number) }
+    }
+  }
+}
+
 fn is_beside(label: Label, obstacle: Obstacle) -> Bool {
   claim result == could_belong(label, obstacle)
 
@@ -134,6 +149,7 @@ fn visits_of(labels: [Label], obstacles: [Obstacle]) -> List<Visit> {
       and every at in 0..labels.size { shows(labels[at], obstacles, result[at]) }
   }
 
+  claim if every label in labels { is_clear(label, obstacles) } { succeeds }
   claim every label in labels {
     if is_ambiguous(label, obstacles) {
       fails BadMap(bad) and any problem in bad.problems { reports_ambiguity(problem, label) }
@@ -142,6 +158,7 @@ fn visits_of(labels: [Label], obstacles: [Obstacle]) -> List<Visit> {
 
   var visits = List<Visit>(), problems = List<Problem>()
   for done, label in labels {
+    invariant if every other in labels { is_clear(other, obstacles) } { problems.is_empty() }
     invariant every at in 0..done {
       if is_ambiguous(labels[at], obstacles) {
         any problem in problems { reports_ambiguity(problem, labels[at]) }
@@ -176,16 +193,26 @@ fn running_order(labels: [Label]) -> List<Size> {
     every at in 0..result.size { is_typed(at + 1, labels) }
   }
 
+  claim if counts_up(labels) { succeeds }
+
   var positions = Map<Int, Size>(), problems = List<Problem>()
   for done, label in labels {
-    invariant every number, _ in positions { is_typed(number, labels) }
+    invariant every number, at in positions { at < done and labels[at].numbers.has(number) }
+    invariant if counts_up(labels) { problems.is_empty() }
     invariant if problems.is_empty() {
       every at in 0..done {
         every number in labels[at].numbers { positions.get(number) == at }
       }
     }
 
-    for number in label.numbers {
+    for place, number in label.numbers {
+      invariant every known, at in positions {
+        at < done and labels[at].numbers.has(known)
+          or at == done and label.numbers[..place].has(known)
+      }
+
+      invariant if counts_up(labels) { problems.is_empty() }
+
       if positions.get(number) is some(earlier) {
         problems.push(Problem {
           cell: label.start,
@@ -205,6 +232,12 @@ fn running_order(labels: [Label]) -> List<Size> {
 
 // Reports each run of numbers that's left out, at the number that follows it.
 fn gaps(labels: [Label], positions: Map<Int, Size>) -> List<Problem> {
+  claim if every number, _ in positions {
+    number == 1 or number > 1 and positions.has(number - 1)
+  } {
+    result.is_empty()
+  }
+
   var problems = List<Problem>(), previous = 0
   for number in positions.keys().sorted() {
     if number - 1 > previous {
@@ -245,6 +278,13 @@ pub fn read(sheet: Sheet) -> Course {
         fails BadMap(bad) and any problem in bad.problems { reports_ambiguity(problem, label) }
       }
     }
+  }
+
+  // A map whose numbers are all clear and count up from 1 is never refused.
+  claim if obstacles.recognize(sheet.symbols) returns shapes
+      and counts_up(sheet.labels)
+      and every label in sheet.labels { is_clear(label, shapes) } {
+    succeeds
   }
 
   found = obstacles.recognize(sheet.symbols)
