@@ -1,16 +1,55 @@
 // The ground between the obstacles: where a dog can run, and what it can see.
-import ./geometry { Cell, Point, any_cell_along }
-import ./obstacles { Obstacle, Side }
+import ./geometry { Cell, Point, any_cell_along, touches }
+import ./obstacles { Entrance, Obstacle, Side }
 
 // An obstacle fills its cells, and `owners` has its position in the course's list for each.
 // `corners` are the only places where a shortest way round the obstacles needs to turn. The ring
 // has no fence, so some may be off the edge of the map.
-pub type Ring { owners: Map<Cell, Size>, pub readonly corners: List<Point> }
+pub type Ring {
+  owners: Map<Cell, Size>,
+  pub readonly corners: List<Point>,
+  pub readonly obstacles: ProofOnly<List<Obstacle>>,
+}
+  claim every cell, at in @owners { at < @obstacles.size and @obstacles[at].cells.has(cell) }
+  claim every at, obstacle in @obstacles {
+    every cell in obstacle.cells { @owners.get(cell) == at }
+  }
+
+pub spec fn misses(a: Point, b: Point, obstacle: Obstacle) -> Bool {
+  every cell in obstacle.cells { not touches(a, b, cell) }
+}
+
+pub spec fn misses_all(a: Point, b: Point, obstacles: [Obstacle]) -> Bool {
+  every obstacle in obstacles { misses(a, b, obstacle) }
+}
+
+// No obstacle is on the gate, and none but `obstacles[owner]` is between the gate and the entrance.
+pub spec fn is_unblocked(entrance: Entrance, owner: Int, obstacles: [Obstacle]) -> Bool {
+  misses_all(entrance.gate, entrance.gate, obstacles) and every at, obstacle in obstacles {
+    at == owner or misses(entrance.gate, entrance.point, obstacle)
+  }
+}
 
 pub fn Ring.new(obstacles: [Obstacle]) -> Ring {
+  claim result.obstacles == obstacles
+
   var owners = Map<Cell, Size>(), corners = Set<Point>()
   for at, obstacle in obstacles {
-    for cell in obstacle.cells { owners[cell] = at }
+    invariant every cell, owner in owners { owner < at and obstacles[owner].cells.has(cell) }
+    invariant every owner in 0..at {
+      every cell in obstacles[owner].cells { owners.get(cell) == owner }
+    }
+
+    for done, cell in obstacle.cells {
+      invariant every known, owner in owners { owner <= at and obstacles[owner].cells.has(known) }
+      invariant every owner in 0..at {
+        every known in obstacles[owner].cells { owners.get(known) == owner }
+      }
+
+      invariant every place in 0..done { owners.get(obstacle.cells[place]) == at }
+
+      if owners.put(cell, at) is not none { panic("a character belongs to one obstacle") }
+    }
   }
 
   for cell, _ in owners {
@@ -20,16 +59,22 @@ pub fn Ring.new(obstacles: [Obstacle]) -> Ring {
     }
   }
 
-  Ring { owners, corners: corners.keys() }
+  Ring { owners, corners: corners.keys(), obstacles: proof_only(obstacles) }
 }
 
 // Whether the straight line from a to b touches no obstacle.
 pub fn Ring.is_clear(self, a: Point, b: Point) -> Bool {
+  claim result == misses_all(a, b, @obstacles)
+
   not any_cell_along(a, b, cell => @owners.has(cell))
 }
 
 // Whether a dog can stand at this side's gate, and pass from there into the obstacle.
 pub fn Ring.is_open(self, obstacles: [Obstacle], at: Size, side: Side) -> Bool {
+  proved require @obstacles == obstacles
+
+  claim result == is_unblocked(obstacles[at].entrance(side), at, obstacles)
+
   entrance = obstacles[at].entrance(side)
   @is_clear(entrance.gate, entrance.gate)
     and not any_cell_along(

@@ -2,7 +2,7 @@
 import ./course { Visit }
 import ./geometry { millimeters }
 import ./obstacles { Entrance, Obstacle, Side }
-import ./ring { Ring }
+import ./ring { Ring, is_unblocked, misses_all }
 
 // `visit` is the one that the dog would make by mistake.
 pub data Trap { visit: Visit, millimeters: Int }
@@ -20,6 +20,31 @@ spec fn lies_ahead(way_out: Entrance, entrance: Entrance) -> Bool {
     and (entrance.gate.x - entrance.point.x) * x + (entrance.gate.y - entrance.point.y) * y < 0
 }
 
+// The visit's entrance lies ahead, nothing shuts it, and no obstacle hides it from the dog. This
+// calls none of the code that looks for traps, so that a slip there can't change it too.
+pub spec fn is_trap(visit: Visit, obstacles: [Obstacle], way_out: Entrance, next: Visit) -> Bool {
+  obstacle = obstacles.get(visit.obstacle) else return false
+  entrance = if visit.side is :front { obstacle.front } else { obstacle.back }
+  visit != next
+    and lies_ahead(way_out, entrance)
+    and is_unblocked(entrance, visit.obstacle, obstacles)
+    and misses_all(way_out.gate, entrance.gate, obstacles)
+}
+
+// Every trap is listed, and nothing else is.
+pub spec fn are_the_traps(
+  listed: [Trap],
+  obstacles: [Obstacle],
+  way_out: Entrance,
+  next: Visit,
+) -> Bool {
+  every trap in listed { is_trap(trap.visit, obstacles, way_out, next) } and every visit: Visit {
+    if is_trap(visit, obstacles, way_out, next) {
+      any trap in listed { trap.visit == visit }
+    }
+  }
+}
+
 fn is_ahead(way_out: Entrance, entrance: Entrance) -> Bool {
   claim result == lies_ahead(way_out, entrance)
 
@@ -34,17 +59,32 @@ fn is_ahead(way_out: Entrance, entrance: Entrance) -> Bool {
 }
 
 fn is_in_sight(ring: Ring, obstacles: [Obstacle], way_out: Entrance, visit: Visit) -> Bool {
+  proved require ring.obstacles == obstacles
+
   ring.is_open(obstacles, visit.obstacle, visit.side)
     and ring.is_clear(way_out.gate, obstacles[visit.obstacle].entrance(visit.side).gate)
 }
 
-fn is_tempting(ring: Ring, obstacles: [Obstacle], way_out: Entrance, visit: Visit) -> Bool {
-  is_ahead(way_out, obstacles[visit.obstacle].entrance(visit.side))
+fn is_tempting(
+  ring: Ring,
+  obstacles: [Obstacle],
+  way_out: Entrance,
+  visit: Visit,
+  next: Visit,
+) -> Bool {
+  proved require ring.obstacles == obstacles
+
+  claim result == is_trap(visit, obstacles, way_out, next)
+
+  visit != next
+    and is_ahead(way_out, obstacles[visit.obstacle].entrance(visit.side))
     and is_in_sight(ring, obstacles, way_out, visit)
 }
 
 // Returns the traps, nearest first. The wrong side of the next obstacle can be one.
 pub fn ahead_of(ring: Ring, obstacles: [Obstacle], way_out: Entrance, next: Visit) -> List<Trap> {
+  proved require ring.obstacles == obstacles
+
   // The right entrance is never called a trap, and nor is one that isn't ahead.
   claim every trap in result {
     trap.visit != next
@@ -52,27 +92,21 @@ pub fn ahead_of(ring: Ring, obstacles: [Obstacle], way_out: Entrance, next: Visi
       and lies_ahead(way_out, obstacles[trap.visit.obstacle].entrance(trap.visit.side))
   }
 
-  // No wrong entrance that's ahead and in sight is missed.
-  claim every visit: Visit {
-    if visit != next
-        and visit.obstacle < obstacles.size
-        and lies_ahead(way_out, obstacles[visit.obstacle].entrance(visit.side))
-        and is_in_sight(ring, obstacles, way_out, visit) {
-      any trap in result { trap.visit == visit }
-    }
-  }
+  claim are_the_traps(result, obstacles, way_out, next)
+  claim every at in 1..result.size { result[at - 1].millimeters <= result[at].millimeters }
 
   var traps = List<Trap>()
   for at in 0..obstacles.size {
+    invariant every trap in traps { is_trap(trap.visit, obstacles, way_out, next) }
     invariant every visit: Visit {
-      if visit.obstacle < at and visit != next and is_tempting(ring, obstacles, way_out, visit) {
+      if visit.obstacle < at and is_trap(visit, obstacles, way_out, next) {
         any trap in traps { trap.visit == visit }
       }
     }
 
     for side in [Side.front, Side.back] {
       visit = Visit { obstacle: at, side }
-      if visit != next and is_tempting(ring, obstacles, way_out, visit) {
+      if is_tempting(ring, obstacles, way_out, visit, next) {
         traps.push(Trap {
           visit,
           millimeters: millimeters(way_out.point, obstacles[at].entrance(side).point),

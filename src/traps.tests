@@ -33,6 +33,11 @@ test "what's behind the dog, or turned away from it, isn't a trap" {
   expect traps("        o\n1 |     o\n        o\n2 |") == []
 }
 
+test "an entrance that another obstacle shuts isn't a trap, though its gate is in sight" {
+  expect traps("1 |\n       o\n        o\n2 |") == [(:tunnel, 2305)]
+  expect traps("1 |\n      -o\n        o\n2 |") == [(:jump, 2237)]
+}
+
 test "the nearest trap comes first" {
   expect traps("              ####\n1 |\n          ooo\n2 |").map(trap => trap.0)
     == [:tunnel, :ramp]

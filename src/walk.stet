@@ -4,7 +4,7 @@ import ./geometry { Point, line_millimeters }
 import ./problems { BadMap, Problem, fail_if_any }
 import ./ring { Ring }
 import ./routes
-import ./traps { Trap }
+import ./traps { Trap, are_the_traps }
 import ./turns { Turn }
 
 // `line` runs from where one obstacle ends to where the next begins.
@@ -19,11 +19,24 @@ pub data Step { visit: Visit, through_millimeters: Int, curve: Turn?, leg: Leg? 
 
 pub fn Step.millimeters(self) -> Int { @through_millimeters + (@leg?.millimeters else 0) }
 
+// Every step but the last has a leg, whose traps are those that the dog sees from its way out.
+spec fn warns_rightly(course: Course, at: Size, leg: Leg?) -> Bool {
+  (some(visit), some(next)) =
+    (course.visits.get(at), course.visits.get(at + 1)) else return leg is none
+  obstacle = course.obstacles.get(visit.obstacle) else return false
+  way_out = if visit.side is :front { obstacle.back } else { obstacle.front }
+  leg is some(onward) and are_the_traps(onward.traps, course.obstacles, way_out, next)
+}
+
 pub fn steps(course: Course) -> List<Step> {
   // The dog makes every visit, in order, and no other.
   claim if succeeds {
     result.size == course.visits.size
       and every at in 0..result.size { result[at].visit == course.visits[at] }
+  }
+
+  claim if succeeds {
+    every at in 0..result.size { warns_rightly(course, at, result[at].leg) }
   }
 
   ring = Ring(course.obstacles)
@@ -32,7 +45,11 @@ pub fn steps(course: Course) -> List<Step> {
 }
 
 fn step(course: Course, ring: Ring, at: Size) -> Step {
-  claim if succeeds { result.visit == course.visits[at] }
+  proved require ring.obstacles == course.obstacles
+
+  claim if succeeds {
+    result.visit == course.visits[at] and warns_rightly(course, at, result.leg)
+  }
 
   // The visit that comes next on the course is never among the traps.
   claim if succeeds and result.leg is some(onward) {
@@ -53,6 +70,8 @@ fn step(course: Course, ring: Ring, at: Size) -> Step {
 }
 
 fn check_entrances(course: Course, ring: Ring) {
+  proved require ring.obstacles == course.obstacles
+
   var problems = List<Problem>()
   for at, visit in course.visits {
     cell = course.obstacles[visit.obstacle].top_left()
@@ -69,6 +88,8 @@ fn check_entrances(course: Course, ring: Ring) {
 }
 
 fn leg_between(course: Course, ring: Ring, visit: Visit, next: Visit) -> Leg? {
+  proved require ring.obstacles == course.obstacles
+
   (way_out, way_in) = (course.way_out(visit), course.way_in(next))
   found = routes.shortest(ring, way_out, way_in.gate).map(between => {
     line = [way_out.point] + between + [way_in.point]
