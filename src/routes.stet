@@ -1,7 +1,7 @@
 // Finds the shortest way from one obstacle to the next, round whatever is between them.
 import ./geometry { Point, line_micrometers, line_millimeters, millimeters }
-import ./obstacles { Entrance }
-import ./ring { Ring }
+import ./obstacles { Entrance, Obstacle }
+import ./ring { Ring, misses_all }
 import ./turns
 
 // Which of several equally short routes a search prefers, as the dog sees them where they part.
@@ -13,12 +13,22 @@ table Lean | sign: Int {
 // Most detours are shorter than this, so the search begins with the corners that allow one.
 const first_detour_millimeters = 4000
 
+// The route runs from `start` to `goal`, and no part of it touches an obstacle.
+pub spec fn joins(route: [Point], start: Point, goal: Point, obstacles: [Obstacle]) -> Bool {
+  route.size > 0
+    and route[0] == start
+    and route[route.size - 1] == goal
+    and every at in 1..route.size { misses_all(route[at - 1], route[at], obstacles) }
+}
+
 // Returns the shortest route from gate to gate, as the points where it turns. If it's just as short
 // to go left as right there are two, with the left one first. If there's no way, there are none.
 //
 // Nothing here may depend on the order of the corners, or on which way is east. Otherwise a
 // mirrored map could get a different route.
 pub fn shortest(ring: Ring, way_out: Entrance, goal: Point) -> List<List<Point>> {
+  claim every route in result { joins(route, way_out.gate, goal, ring.obstacles) }
+
   start = way_out.gate
   if ring.is_clear(start, goal) { return [[start, goal]] }
 
@@ -44,6 +54,19 @@ pub fn shortest(ring: Ring, way_out: Entrance, goal: Point) -> List<List<Point>>
 // `so_far` is the length of the best route to here that's known, which comes from `previous`.
 type Node { point: Point, so_far: Int? = none, previous: Size? = none, is_settled: Bool = false }
 
+// Each node that's been reached is the start, or has a clear line from another that has.
+spec fn are_linked(nodes: [Node], start: Point, obstacles: [Obstacle]) -> Bool {
+  every node in nodes {
+    if node.previous is some(previous) {
+      previous < nodes.size
+        and nodes[previous].so_far is not none
+        and misses_all(nodes[previous].point, node.point, obstacles)
+    } else {
+      node.so_far is none or node.point == start
+    }
+  }
+}
+
 // An A* search, in which each corner leads to all those that it can see.
 fn search(
   ring: Ring,
@@ -52,19 +75,30 @@ fn search(
   corners: [Point],
   lean: Lean,
 ) -> List<Point>? {
+  claim if result is some(route) { joins(route, way_out.gate, goal, ring.obstacles) }
+
   start = way_out.gate
   var nodes: List<Node> = [Node { point: start, so_far: 0 }, Node { point: goal }]
   for point in corners {
+    invariant are_linked(nodes, start, ring.obstacles)
+
     if point != start and point != goal { nodes.push(Node { point }) }
   }
 
   loop {
+    invariant are_linked(nodes, start, ring.obstacles)
+
     (current, so_far) = try most_promising(nodes, way_out, goal, lean)
     here = nodes[current].point
     if here == goal { return route_to(nodes, current) }
 
     nodes[current].is_settled = true
     for at in 0..nodes.size {
+      invariant are_linked(nodes, start, ring.obstacles)
+      invariant current < nodes.size
+        and nodes[current].point == here
+        and nodes[current].so_far is not none
+
       if nodes[at].is_settled { continue }
       there = nodes[at].point
       length = so_far + millimeters(here, there)
@@ -102,6 +136,8 @@ fn rank(route: [Point], way_out: Entrance, lean: Lean) -> List<Int> {
 // promise the same, the nearer comes first, so none is settled before all its best routes are
 // known.
 fn most_promising(nodes: [Node], way_out: Entrance, goal: Point, lean: Lean) -> (Size, Int)? {
+  claim if result is some((at, _)) { at < nodes.size and nodes[at].so_far is not none }
+
   var open = List<(Size, Int)>()
   for at, node in nodes {
     if not node.is_settled and node.so_far is some(so_far) { open.push((at, so_far)) }
@@ -120,8 +156,26 @@ fn most_promising(nodes: [Node], way_out: Entrance, goal: Point, lean: Lean) -> 
 }
 
 fn route_to(nodes: [Node], end: Size) -> List<Point> {
+  claim every ring: Ring {
+    every start: Point {
+      if are_linked(nodes, start, ring.obstacles) and nodes[end].so_far is not none {
+        joins(result, start, nodes[end].point, ring.obstacles)
+      }
+    }
+  }
+
   var route: List<Point> = [nodes[end].point], at = end
   while nodes[at].previous is some(previous) {
+    invariant at < nodes.size
+    invariant every ring: Ring {
+      every start: Point {
+        if are_linked(nodes, start, ring.obstacles) and nodes[end].so_far is not none {
+          nodes[at].so_far is not none
+            and joins(route.reversed(), nodes[at].point, nodes[end].point, ring.obstacles)
+        }
+      }
+    }
+
     route.push(nodes[previous].point)
     at = previous
   }

@@ -2,8 +2,8 @@
 import ./course { Course, Visit }
 import ./geometry { Point, line_millimeters }
 import ./problems { BadMap, Problem, fail_if_any }
-import ./ring { Ring }
-import ./routes
+import ./ring { Ring, is_unblocked }
+import ./routes { joins }
 import ./traps { Trap, are_the_traps }
 import ./turns { Turn }
 
@@ -28,6 +28,35 @@ spec fn warns_rightly(course: Course, at: Size, leg: Leg?) -> Bool {
   leg is some(onward) and are_the_traps(onward.traps, course.obstacles, way_out, next)
 }
 
+// Neither the way in nor the way out is blocked by another obstacle.
+spec fn is_passable(course: Course, visit: Visit) -> Bool {
+  obstacle = course.obstacles.get(visit.obstacle) else return false
+  is_unblocked(obstacle.front, visit.obstacle, course.obstacles)
+    and is_unblocked(obstacle.back, visit.obstacle, course.obstacles)
+}
+
+// The line goes from one visit's way out to its gate, from there to the next one's gate without
+// touching any obstacle, and then in from that visit's side.
+spec fn leads_between(line: [Point], course: Course, visit: Visit, next: Visit) -> Bool {
+  (some(from), some(to)) =
+    (course.obstacles.get(visit.obstacle), course.obstacles.get(next.obstacle)) else return false
+  way_out = if visit.side is :front { from.back } else { from.front }
+  way_in = if next.side is :front { to.front } else { to.back }
+  line.size >= 3
+    and line[0] == way_out.point
+    and line[line.size - 1] == way_in.point
+    and joins(line[1..line.size - 1], way_out.gate, way_in.gate, course.obstacles)
+}
+
+// The leg has a route, and each that it has leads on to the next visit.
+spec fn leads_on(course: Course, at: Size, leg: Leg?) -> Bool {
+  (some(visit), some(next)) =
+    (course.visits.get(at), course.visits.get(at + 1)) else return leg is none
+  leg is some(onward)
+    and onward.routes.size > 0
+    and every route in onward.routes { leads_between(route.line, course, visit, next) }
+}
+
 pub fn steps(course: Course) -> List<Step> {
   // The dog makes every visit, in order, and no other.
   claim if succeeds {
@@ -37,6 +66,13 @@ pub fn steps(course: Course) -> List<Step> {
 
   claim if succeeds {
     every at in 0..result.size { warns_rightly(course, at, result[at].leg) }
+  }
+
+  // Between two obstacles, the path never runs through one.
+  claim if succeeds {
+    every at in 0..result.size {
+      is_passable(course, result[at].visit) and leads_on(course, at, result[at].leg)
+    }
   }
 
   ring = Ring(course.obstacles)
@@ -50,6 +86,8 @@ fn step(course: Course, ring: Ring, at: Size) -> Step {
   claim if succeeds {
     result.visit == course.visits[at] and warns_rightly(course, at, result.leg)
   }
+
+  claim if succeeds { leads_on(course, at, result.leg) }
 
   // The visit that comes next on the course is never among the traps.
   claim if succeeds and result.leg is some(onward) {
@@ -72,8 +110,13 @@ fn step(course: Course, ring: Ring, at: Size) -> Step {
 fn check_entrances(course: Course, ring: Ring) {
   proved require ring.obstacles == course.obstacles
 
+  claim succeeds == every visit in course.visits { is_passable(course, visit) }
+
   var problems = List<Problem>()
   for at, visit in course.visits {
+    invariant problems.is_empty()
+      == every done in 0..at { is_passable(course, course.visits[done]) }
+
     cell = course.obstacles[visit.obstacle].top_left()
     if not ring.is_open(course.obstacles, visit.obstacle, visit.side) {
       problems.push(Problem { cell, mistake: :no_way_in(at + 1) })
@@ -89,6 +132,11 @@ fn check_entrances(course: Course, ring: Ring) {
 
 fn leg_between(course: Course, ring: Ring, visit: Visit, next: Visit) -> Leg? {
   proved require ring.obstacles == course.obstacles
+
+  claim if result is some(leg) {
+    leg.routes.size > 0
+      and every route in leg.routes { leads_between(route.line, course, visit, next) }
+  }
 
   (way_out, way_in) = (course.way_out(visit), course.way_in(next))
   found = routes.shortest(ring, way_out, way_in.gate).map(between => {
