@@ -83,6 +83,8 @@ fn parse_numbers(text: Str) -> List<Number>? {
 
 // Returns the character in each cell that holds a symbol or a part of a label.
 pub fn Sheet.characters(self) -> Map<Cell, Char> {
+  claim every cell, _ in @symbols { result.has(cell) }
+
   var characters = Map<Cell, Char>()
   for cell, symbol in @symbols { characters[cell] = symbol.character }
   for label in @labels {
@@ -137,19 +139,59 @@ pub fn Label.mirrored(self, column_sum: Int) -> Label {
   Label { ..self, start: Cell { ..@start, column: column_sum - @last_column() } }
 }
 
+spec fn are_opposites(symbol: Symbol, image: Symbol) -> Bool {
+  if symbol is :rising_bar {
+    image is :falling_bar
+  } else if symbol is :falling_bar {
+    image is :rising_bar
+  } else {
+    image == symbol
+  }
+}
+
+// Each of the first map's symbols has its opposite in the second, on the other side of the line.
+spec fn has_images(symbols: Map<Cell, Symbol>, images: Map<Cell, Symbol>, column_sum: Int) -> Bool {
+  every cell, symbol in symbols {
+    any place, image in images {
+      place.row == cell.row
+        and place.column + cell.column == column_sum
+        and are_opposites(symbol, image)
+    }
+  }
+}
+
+spec fn is_flipped(sheet: Sheet, image: Sheet, column_sum: Int) -> Bool {
+  has_images(sheet.symbols, image.symbols, column_sum)
+    and has_images(image.symbols, sheet.symbols, column_sum)
+    and image.labels.size == sheet.labels.size
+    and every at, label in sheet.labels {
+      image.labels[at].text == label.text
+        and image.labels[at].start.row == label.start.row
+        and image.labels[at].start.column + label.start.column + label.text.size - 1 == column_sum
+    }
+}
+
 // Flips the map between its own left and right edges, so flipping twice gives it back.
 pub fn Sheet.mirrored(self) -> Sheet {
   // Mirroring keeps every number.
   claim result.labels.size == @labels.size
   claim every at in 0..@labels.size { result.labels[at].numbers == @labels[at].numbers }
 
+  // Every symbol and number is flipped about one upright line, and slanted bars lean the other way.
+  claim @symbols.is_empty() or any column_sum: Int { is_flipped(self, result, column_sum) }
+
   columns = @characters().map((cell, _) => cell.column)
   (some(left), some(right)) = (columns.min(), columns.max()) else return self
-  Sheet {
+  flipped = Sheet {
     symbols: Map.of_pairs(
       @symbols.map((cell, symbol) => (cell.mirrored(left + right), symbol.mirrored()))
     ),
     labels: @labels.map(label => label.mirrored(left + right)),
     notes: @notes,
   }
+
+  prove has_images(@symbols, flipped.symbols, left + right)
+  prove has_images(flipped.symbols, @symbols, left + right)
+  prove is_flipped(self, flipped, left + right)
+  flipped
 }
