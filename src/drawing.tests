@@ -1,3 +1,6 @@
+import ./maps
+import ./models
+
 fn drawn(text: Str) -> Text {
   map = sheet.read(text)
   numbered = course.read(map)
@@ -25,4 +28,113 @@ test "both ways round are drawn, even off the edge of the map" {
 
 test "a trap is marked in front of its entrance" {
   expect drawn("1 |       3|\n\n\n\n      2 |").lines()[0] == "1: 1 |.     !3|"
+}
+
+test "each of several traps is marked" {
+  expect drawn("              ####\n1 |\n          ooo\n2 |") == """
+    1:              !####
+    2: 1 |.
+    3:  .<.     !ooo
+    4: 2.|
+
+    """
+}
+
+test "a path off the left edge moves every line over, and the lines' numbers line up" {
+  expect drawn("{"\n".repeat(5)} 1\n---\n\n---\n 2").lines()
+    == [" 6:   1", " 7:  ---", " 8: ..!..", " 9: v---v", "10: ..2.."]
+}
+
+test "a jump that's taken there and back has an arrow for the way back" {
+  expect drawn("1 | 2") == "1: 1 |<2\n"
+}
+
+test "a line that the path doesn't reach is left empty" {
+  expect drawn("1 |\n\n\n   ---") == "1: 1 |\n2:\n3:\n4:    ---\n"
+}
+
+// Reads a drawing of a map that has no notes back into its cells.
+fn cells_of(picture: Str, map: Sheet) -> Map<Cell, u8> {
+  var cells = Map<Cell, u8>()
+  for line in picture.lines() {
+    (number, rest) = line.cut(':')
+    row = (number.trim().to_int() else 0) - 1
+    for column, byte in (rest else "").bytes {
+      if byte != ' ' { cells[Cell { row, column }] = byte }
+    }
+  }
+
+  // The lines are moved over by their margin, and by any path that's off the map's left edge.
+  first_drawn = cells.keys().filter(cell => not ".!<>^v".has(cells[cell])).min()
+  (some(moved), some(typed)) = (first_drawn, map.characters().keys().min()) else panic("no map")
+  Map.of_pairs(cells.map((cell, byte) => (cell.shifted(0, typed.column - moved.column), byte)))
+}
+
+fn parts(line: [Point]) -> List<(Point, Point)> {
+  List.filled_by(line.size - 1, at => (line[at], line[at + 1])).filter(((a, b)) => a != b)
+}
+
+// Whether a footstep or an arrow suits the run from a to b.
+fn suits(mark: u8, a: Point, b: Point) -> Bool {
+  (across, down) = (b.x - a.x, b.y - a.y)
+  match mark {
+    '>' => across >= down.abs()
+    '<' => -across >= down.abs()
+    'v' => down > across.abs()
+    '^' => -down > across.abs()
+    else => mark == '.'
+  }
+}
+
+// Each row and each column whose middle the line crosses has something in a cell that it touches.
+fn is_unbroken(a: Point, b: Point, cells: [Cell]) -> Bool {
+  touched = cells.filter(cell => models.touches(a, b, cell))
+  for row in min(a.y, b.y).ceil_div(4)..=max(a.y, b.y).floor_div(4) {
+    if not touched.any(cell => cell.row == row) { return false }
+  }
+
+  for column in min(a.x, b.x).ceil_div(2)..=max(a.x, b.x).floor_div(2) {
+    if not touched.any(cell => cell.column == column) { return false }
+  }
+
+  true
+}
+
+test "a generated map's drawing shows the whole path and each trap, and nothing else" (seed: u32) {
+  for text in [maps.tidy_map(seed).0, maps.cramped_map(seed)] {
+    map = sheet.read(text)
+    (numbered, steps) = maps.walked(text)
+    var marks = cells_of(draw(map, numbered, steps), map)
+    filled = marks.keys()
+    for cell, character in map.characters() {
+      expect marks.swap_remove(cell).map(byte => Char(byte)) == character
+    }
+
+    var path = List<(Point, Point)>(), lures = List<List<(Point, Point)>>()
+    for step in steps {
+      leg = step.leg else continue
+      for route in leg.routes { path.append(parts(route.line)) }
+      for trap in leg.traps {
+        entrance = numbered.way_in(trap.visit)
+        lures.push(parts([entrance.point, entrance.gate, numbered.way_out(step.visit).gate]))
+      }
+    }
+
+    for cell, mark in marks {
+      if mark == '!' {
+        expect lures.any(lure => lure.any(((a, b)) => models.touches(a, b, cell)))
+      } else {
+        expect path.any(((a, b)) => models.touches(a, b, cell) and suits(mark, a, b))
+      }
+    }
+
+    for (a, b) in path { expect is_unbroken(a, b, filled) }
+
+    // A trap goes unmarked only if the map's own characters leave no room on the way to it.
+    warnings = marks.keys().filter(cell => marks[cell] == '!')
+    for lure in lures {
+      expect lure.any(((a, b)) => warnings.any(cell => models.touches(a, b, cell)))
+        or lure.all(((a, b)) => is_unbroken(a, b, map.characters().keys()))
+    }
+  }
 }
