@@ -26,7 +26,7 @@ pub fn Label.last_column(self) -> Int { @start.column + @text.size - 1 }
 pub fn read(text: Str) -> Sheet {
   var sheet = Sheet { symbols: Map(), labels: [], notes: Map() }, problems = List<Problem>()
   for row, line in text.trim_prefix("\u{FEFF}").lines() {
-    if line.trim_start().starts_with(";") {
+    if line.replace("\u{A0}", " ").trim_start().starts_with(";") {
       // Notes are printed, and someone else may have written them.
       sheet.notes[row] = printf.replace_control_chars(line.replace("\t", " "))
     } else {

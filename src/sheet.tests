@@ -21,6 +21,11 @@ test "a map survives Windows and e-mail" {
   expect read("\u{FEFF}; å\r\n1\u{A0}| \r\n").text() == "; å\n1 |\n"
 }
 
+test "a note may be indented, even after e-mail has changed its spaces" {
+  note = "{each(" ", "\u{A0}", "\u{A0} \u{A0}")}; klass 2"
+  expect read("{note}\n1 |").text() == "{note}\n1 |\n"
+}
+
 test "every stray character is reported, in columns of characters" {
   expect messages("å\t|\n 1,") == [
     "line 1, column 1: 'å' (U+00E5) isn't a map symbol; a note's line begins with ;",
