@@ -152,3 +152,32 @@ test "--mirror prints the same rows and length, with left and right swapped" (se
     expect run(:walk(Walk { file: none, mirror: false }), shared_map) == mirrored
   }
 }
+
+test "every mistake of a stage is printed, in reading order" with scenarios {
+  stderr = """
+    agility: line 1, column 3: 2 could belong to the jump at line 1, column 1 or the jump at line 1, column 5
+    agility: line 1, column 12: 3 isn't beside an obstacle
+    agility: line 4, column 3: 1 could belong to the ramp at line 4, column 1 or the tunnel at line 4, column 4
+
+    """
+  with_tool(() => {
+    expect run_command("walk", input: "| 2 |      3\n\n\n##1oo")
+      == CommandResult { exit_code: 1, stderr }
+  })
+}
+
+test "a wrong command exits with 2" with scenarios {
+  with_tool(() => {
+    expect run_command("run course")
+      == CommandResult { exit_code: 2, stderr: "agility: unknown command run (see --help)\n" }
+  })
+}
+
+const sample: [u8] = embed "../examples/tisdag.txt"
+const readme: [u8] = embed "../README.md"
+
+test "README.md shows the sample's walk as it's printed" {
+  printed = run(:walk(Walk { file: none, mirror: false }), sample.utf8_lossy())
+  indented = printed.lines().map(line => if line.is_empty() { "" } else { "    {line}" })
+  expect readme.contains(indented.join("\n"))
+}
