@@ -211,8 +211,6 @@ fn running_order(labels: [Label]) -> List<Size> {
           or at == done and label.numbers[..place].has(known)
       }
 
-      invariant if counts_up(labels) { problems.is_empty() }
-
       if positions.get(number) is some(earlier) {
         problems.push(Problem {
           cell: label.start,

@@ -170,6 +170,7 @@ pub proof fn every_point_counts(a: Point, b: Point, part: Int, whole: Int, cell:
   prove off_x.abs() <= whole and off_y.abs() <= 2 * whole
   prove (across * off_y).abs() == across.abs() * off_y.abs()
   prove (across * off_y).abs() <= 2 * across.abs() * whole
+  prove (down * off_x).abs() == down.abs() * off_x.abs()
   prove (down * off_x).abs() <= down.abs() * whole
   prove off.abs() * whole <= (2 * across.abs() + down.abs()) * whole
 }

@@ -35,11 +35,6 @@ pub fn Ring.new(obstacles: [Obstacle]) -> Ring {
 
   var owners = Map<Cell, Size>(), corners = Set<Point>()
   for at, obstacle in obstacles {
-    invariant every cell, owner in owners { owner < at and obstacles[owner].cells.has(cell) }
-    invariant every owner in 0..at {
-      every cell in obstacles[owner].cells { owners.get(cell) == owner }
-    }
-
     for done, cell in obstacle.cells {
       invariant every known, owner in owners { owner <= at and obstacles[owner].cells.has(known) }
       invariant every owner in 0..at {

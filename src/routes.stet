@@ -166,7 +166,6 @@ fn route_to(nodes: [Node], end: Size) -> List<Point> {
 
   var route: List<Point> = [nodes[end].point], at = end
   while nodes[at].previous is some(previous) {
-    invariant at < nodes.size
     invariant every ring: Ring {
       every start: Point {
         if are_linked(nodes, start, ring.obstacles) and nodes[end].so_far is not none {

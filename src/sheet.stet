@@ -191,7 +191,5 @@ pub fn Sheet.mirrored(self) -> Sheet {
   }
 
   prove has_images(@symbols, flipped.symbols, left + right)
-  prove has_images(flipped.symbols, @symbols, left + right)
-  prove is_flipped(self, flipped, left + right)
   flipped
 }
