@@ -90,6 +90,30 @@ test "on a cramped map, the path is clear and mirroring only swaps left and righ
   expect report.describe(numbered, steps).lines()[steps.size].contains("finish")
 }
 
+// The proofs about paths and traps start from the obstacles, so they can't see a cell that's left
+// out.
+test "every symbol on a map is in just one obstacle, of its own kind" (seed: u32) {
+  for text in [tidy_map(seed).0, cramped_map(seed)] {
+    var typed = List<(Int, Int, Text)>()
+    for row, line in text.lines() {
+      for column, byte in line.bytes {
+        match byte {
+          '-' | '|' | '/' | '\\' => typed.push((row, column, "jump"))
+          'o' => typed.push((row, column, "tunnel"))
+          '#' => typed.push((row, column, "ramp"))
+          else => {}
+        }
+      }
+    }
+
+    found = walked(text).0.obstacles.flat_map(obstacle => {
+      obstacle.cells.map(cell => (cell.row, cell.column, "{obstacle.kind.name}"))
+    })
+
+    expect found.sorted() == typed
+  }
+}
+
 test "a map that's its own mirror image has no favorite side" {
   expect_mirror_image(each("1,2\n---", " 1\n---\n\n\n---\n 2", " 1\n---\n\n\n#####\n\n  2\n ---"))
 }
