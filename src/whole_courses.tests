@@ -5,6 +5,7 @@ import ./models
 import ./report
 import ./sheet
 import ./turns { Hand, Turn }
+import ./obstacles
 
 fn swapped(turn: Turn) -> Turn {
   hand: Hand = match turn.hand {
@@ -116,4 +117,10 @@ test "every symbol on a map is in just one obstacle, of its own kind" (seed: u32
 
 test "a map that's its own mirror image has no favorite side" {
   expect_mirror_image(each("1,2\n---", " 1\n---\n\n\n---\n 2", " 1\n---\n\n\n#####\n\n  2\n ---"))
+}
+
+// Otherwise `walk --mirror` could list two equally near traps in another order than `walk` does.
+test "a mirrored map has the same obstacles, in the same order, as its text" (seed: u32) {
+  image = sheet.read(tidy_map(seed).0).mirrored()
+  expect obstacles.recognize(image.symbols) == obstacles.recognize(sheet.read(image.text()).symbols)
 }
