@@ -58,16 +58,21 @@ fn swing(from: F64, to: F64) -> Int {
   180_000 - (180_000 - thousandths).floor_mod(360_000)
 }
 
-// Returns the swing at each place where the line bends.
-pub fn swings(line: [Point]) -> List<Int> {
+// Returns the swing at every whole point along the line, which is 0 where it runs straight on. So
+// of two lines, the one that's on the left where they part has the lower list.
+pub fn steering(line: [Point]) -> List<Int> {
   var bearings = List<F64>(), found = List<Int>()
   for at in 1..line.size {
-    if line[at] != line[at - 1] { bearings.push(bearing(line[at - 1], line[at])) }
+    steps = (line[at].x - line[at - 1].x).abs().gcd((line[at].y - line[at - 1].y).abs())
+    for _ in 0..steps { bearings.push(bearing(line[at - 1], line[at])) }
   }
 
   for at in 1..bearings.size { found.push(swing(bearings[at - 1], bearings[at])) }
-  found.filter(angle => angle != 0)
+  found
 }
+
+// Returns the swing at each place where the line bends.
+pub fn swings(line: [Point]) -> List<Int> { steering(line).filter(angle => angle != 0) }
 
 // Whether the dog would be tempted by this entrance of `obstacles[owner]`, as rule 6 has it.
 pub fn is_trap(obstacles: [Obstacle], way_out: Entrance, owner: Int, entrance: Entrance) -> Bool {

@@ -1,5 +1,5 @@
 // Finds the shortest way from one obstacle to the next, round whatever is between them.
-import ./geometry { Point, line_micrometers, line_millimeters, millimeters }
+import ./geometry { Point, distance_squared, line_micrometers, line_millimeters, millimeters }
 import ./obstacles { Entrance, Obstacle }
 import ./ring { Ring, misses_all }
 import ./turns
@@ -88,7 +88,7 @@ fn search(
   loop {
     invariant are_linked(nodes, start, ring.obstacles)
 
-    (current, so_far) = try most_promising(nodes, way_out, goal, lean)
+    (current, so_far) = try most_promising(nodes, goal)
     here = nodes[current].point
     if here == goal { return route_to(nodes, current) }
 
@@ -119,23 +119,31 @@ fn search(
   }
 }
 
-// Chooses between routes that are the same to the millimeter. On a long leg a needless bend can add
-// less than that, so a finer length comes first. Then the route that's further to the lean's side
-// has the lower rank. The last 0 is for running straight on, between a left turn and a right one.
+// Chooses between routes that are the same to the millimeter, and the lower rank wins. On a long
+// leg a needless bend can add less than that, so a finer length comes first. Then each bend counts
+// in turn: it's best to turn to the lean's side, soon and sharply, and else to run straight on.
 fn rank(route: [Point], way_out: Entrance, lean: Lean) -> List<Int> {
-  angles = turns.bends([way_out.point] + route).map(bend => match bend.hand {
-    :left => -lean.sign * bend.angle
-    :right => lean.sign * bend.angle
-    :about => 0
-  })
+  line = [way_out.point] + route
+  var ranks: List<Int> = [line_micrometers(route)], last_bend = line[0]
+  for at in 1..line.size - 1 {
+    bend = turns.turn(line[at].minus(line[at - 1]), line[at + 1].minus(line[at])) else continue
+    away = match bend.hand {
+      :left => -lean.sign
+      :right => lean.sign
+      :about => 0
+    }
 
-  [line_micrometers(route)] + angles + [0]
+    ranks.extend([away, -away * distance_squared(last_bend, line[at]), away * bend.angle])
+    last_bend = line[at]
+  }
+
+  ranks + [0]
 }
 
 // Returns the position of the node to settle next, and the length of the route to it. Of nodes that
 // promise the same, the nearer comes first, so none is settled before all its best routes are
 // known.
-fn most_promising(nodes: [Node], way_out: Entrance, goal: Point, lean: Lean) -> (Size, Int)? {
+fn most_promising(nodes: [Node], goal: Point) -> (Size, Int)? {
   claim if result is some((at, _)) { at < nodes.size and nodes[at].so_far is not none }
 
   var open = List<(Size, Int)>()
@@ -143,16 +151,7 @@ fn most_promising(nodes: [Node], way_out: Entrance, goal: Point, lean: Lean) -> 
     if not node.is_settled and node.so_far is some(so_far) { open.push((at, so_far)) }
   }
 
-  heading = way_out.outward()
-  open.min_by(((at, so_far)) => {
-    offset = nodes[at].point.minus(way_out.gate)
-    (
-      so_far + millimeters(nodes[at].point, goal),
-      so_far,
-      lean.sign * heading.cross(offset),
-      heading.dot(offset),
-    )
-  })
+  open.min_by(((at, so_far)) => (so_far + millimeters(nodes[at].point, goal), so_far))
 }
 
 fn route_to(nodes: [Node], end: Size) -> List<Point> {

@@ -116,8 +116,8 @@ fn expect_plain_routes(seed: u32, most: Int) {
   }
 
   // The first route is the leftmost of all that are shortest, and the last is the rightmost.
-  bends = routes.map(route => models.swings([way_out.point] + route) + [0])
-  choices = best.map(route => models.swings([way_out.point] + route) + [0])
+  bends = routes.map(route => models.steering([way_out.point] + route))
+  choices = best.map(route => models.steering([way_out.point] + route))
   expect bends.first() == choices.min() and bends.last() == choices.max()
 }
 
@@ -130,3 +130,7 @@ test "among scattered bars, a route is clear and shortest, and is found if there
 test "among a few bars, where ties are common, both ways are found" (seed: u32) {
   for offset in 0..20 { expect_plain_routes(seed +% u32(offset), most: 5) }
 }
+
+// With this seed both ways begin with two left turns of 90°, and one of them makes its second
+// sooner.
+test "the way that turns left sooner is the left one" { expect_plain_routes(2636136141, most: 35) }

@@ -13,7 +13,7 @@ spec fn is_straight_on(before: Point, after: Point) -> Bool {
   before.x * after.y == before.y * after.x and before.x * after.x + before.y * after.y >= 0
 }
 
-fn turn(before: Point, after: Point) -> Turn? {
+pub fn turn(before: Point, after: Point) -> Turn? {
   claim (result is none) == is_straight_on(before, after)
 
   // A dog that runs up the map turns left toward the map's left, and one that runs down it turns
@@ -53,22 +53,17 @@ pub proof fn mirroring_swaps_a_turn(
   claim is_straight_on(before, after) == is_straight_on(mirror_before, mirror_after)
 }
 
-// Returns a turn for each place where the line bends.
-pub fn bends(line: [Point]) -> List<Turn> {
-  var points = copy line, found = List<Turn>()
+// Returns the line's turns in order. Bends to the same side, one after another, make one turn.
+pub fn along(line: [Point]) -> List<Turn> {
+  var points = copy line, bends = List<Turn>()
   points.dedup()
   for at in 1..points.size - 1 {
     if turn(points[at].minus(points[at - 1]), points[at + 1].minus(points[at])) is some(bend) {
-      found.push(bend)
+      bends.push(bend)
     }
   }
 
-  found
-}
-
-// Returns the line's turns in order. Bends to the same side, one after another, make one turn.
-pub fn along(line: [Point]) -> List<Turn> {
-  bends(line)
+  bends
     .chunks_by(bend => bend.hand)
     .map(run => Turn { hand: run[0].hand, angle: run.sum(bend => bend.angle) })
 }
