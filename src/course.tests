@@ -42,6 +42,28 @@ test "a number that shows no obstacle or no side is reported" {
     .contains("doesn't show which side")
 }
 
+// In both maps the other mouth is nearer as the crow flies.
+test "a number beside one arm of a curved tunnel doesn't send the dog into the other" {
+  hook = """
+     ooo
+     o o
+     o
+    1o
+     o
+     o
+    """
+  curl = """
+     ooo
+    o  o
+    o o
+    o
+    1o
+    """
+  (text, place) = each((hook, "line 4, column 1"), (curl, "line 5, column 1"))
+  expect messages(text)
+    == ["{place}: 1 doesn't show which side of the tunnel at line 1, column 2 to enter from"]
+}
+
 test "the numbers count up from 1, with none left out or repeated" {
   expect messages("|") == ["the map has no numbers"]
   expect messages("1 | 1") == ["line 1, column 5: 1 is already at line 1, column 1"]
