@@ -25,12 +25,30 @@ pub fn Course.way_out(self, visit: Visit) -> Entrance {
   @obstacles[visit.obstacle].entrance(visit.side.opposite())
 }
 
-// Some character of the label is within one line and two columns of some cell of the obstacle.
+// Some character of the label is within one line and two columns of the cell.
+spec fn reaches(label: Label, cell: Cell) -> Bool {
+  -1 <= cell.row - label.start.row <= 1
+    and -2 <= cell.column - label.start.column < label.text.size + 2
+}
+
 spec fn could_belong(label: Label, obstacle: Obstacle) -> Bool {
-  any cell in obstacle.cells {
-    -1 <= cell.row - label.start.row <= 1
-      and -2 <= cell.column - label.start.column < label.text.size + 2
-  }
+  any cell in obstacle.cells { reaches(label, cell) }
+}
+
+// The label is beside the cell that the dog comes to after `depth` others, entering from this side.
+spec fn reaches_depth(label: Label, obstacle: Obstacle, side: Side, depth: Int) -> Bool {
+  at = if side is :front { depth } else { obstacle.cells.size - 1 - depth }
+  0 <= at < obstacle.cells.size and reaches(label, obstacle.cells[at])
+}
+
+// The dog would run through a tunnel or a ramp toward its number. That's so if the number is beside
+// the last cell and not the first, or beside nothing in the first half.
+spec fn is_backward(label: Label, obstacle: Obstacle, side: Side) -> Bool {
+  size = obstacle.cells.size
+  obstacle.kind is not :jump
+    and (reaches_depth(label, obstacle, side, size - 1)
+        and not reaches_depth(label, obstacle, side, 0)
+      or every depth in 0..(size + 1) / 2 { not reaches_depth(label, obstacle, side, depth) })
 }
 
 // The square of the distance from a cell to a point, in quarter metres.
@@ -258,6 +276,16 @@ pub fn read(sheet: Sheet) -> Course {
     every label in sheet.labels {
       every number in label.numbers {
         number <= result.visits.size and shows(label, result.obstacles, result.visits[number - 1])
+      }
+    }
+  }
+
+  // However a tunnel curves, a number at one end of it never sends the dog in at the other.
+  claim if succeeds {
+    every label in sheet.labels {
+      every number in label.numbers {
+        visit = result.visits[number - 1]
+        not is_backward(label, result.obstacles[visit.obstacle], visit.side)
       }
     }
   }
