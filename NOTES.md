@@ -28,7 +28,9 @@ SPEC.md is a brief, and came with no map from the club. These answers are ours, 
 - An obstacle fills its characters' cells, and a route that goes round it turns in the middle of the
   cell off its corner. Numbers are in nobody's way, and the map's edge isn't a fence.
 - A number shows a side only if its first and last characters are both nearer to the same entrance.
-  One that's in line with a bar, or halfway along a tunnel or a ramp, is reported.
+  Unless it's beside that end of a tunnel or a ramp, it also has to be nearer to it when counted
+  along the obstacle. Any other is reported, such as one that's in line with a bar, or halfway along
+  a long tunnel.
 - The numbers have to run from 1, with none missing or repeated.
 - Tunnels that touch are one shape, and so are ramps. Nothing crosses, so a tunnel can't run under
   a ramp.

@@ -67,10 +67,21 @@ spec fn is_typed_at(label: Label, obstacle: Obstacle, side: Side) -> Bool {
     and squared_gap(row, right, way_in) < squared_gap(row, right, way_out)
 }
 
+// Counting along a tunnel or a ramp, the label is at the way in, or nearer to it than to the way
+// out.
+spec fn is_typed_along(label: Label, obstacle: Obstacle, side: Side) -> Bool {
+  size = obstacle.cells.size
+  obstacle.kind is :jump or reaches_depth(label, obstacle, side, 0) or any depth in 0..size {
+    reaches_depth(label, obstacle, side, depth)
+      and every later in size - 1 - depth..size { not reaches_depth(label, obstacle, side, later) }
+  }
+}
+
 // The label is beside the visit's obstacle and no other, and on the visit's side of it.
 spec fn shows(label: Label, obstacles: [Obstacle], visit: Visit) -> Bool {
   visit.obstacle < obstacles.size
     and is_typed_at(label, obstacles[visit.obstacle], visit.side)
+    and is_typed_along(label, obstacles[visit.obstacle], visit.side)
     and every at in 0..obstacles.size {
       could_belong(label, obstacles[at]) == (at == visit.obstacle)
     }
@@ -108,13 +119,39 @@ spec fn counts_up(labels: [Label]) -> Bool {
   }
 }
 
+fn is_near(label: Label, cell: Cell) -> Bool {
+  (cell.row - label.start.row).abs() <= 1
+    and label.start.column - 2 <= cell.column <= label.last_column() + 2
+}
+
 fn is_beside(label: Label, obstacle: Obstacle) -> Bool {
   claim result == could_belong(label, obstacle)
 
-  obstacle.cells.any(cell => {
-    (cell.row - label.start.row).abs() <= 1
-      and label.start.column - 2 <= cell.column <= label.last_column() + 2
-  })
+  obstacle.cells.any(cell => is_near(label, cell))
+}
+
+// A curved tunnel's nearer gate can be across its own wall, at the far end from the label.
+fn agrees_along(label: Label, obstacle: Obstacle, side: Side) -> Bool {
+  claim result == is_typed_along(label, obstacle, side)
+
+  if obstacle.kind is :jump { return true }
+  cells = obstacle.cells
+  from_front = cells.find_where(cell => is_near(label, cell)) else panic("the label is beside it")
+  last = cells.find_last_where(cell => is_near(label, cell)) else panic("the label is beside it")
+  from_back = cells.size - 1 - last
+  (to_way_in, to_way_out) = if side is :front {
+    (from_front, from_back)
+  } else {
+    (from_back, from_front)
+  }
+
+  prove reaches_depth(label, obstacle, side, to_way_in)
+  prove reaches_depth(label, obstacle, side, cells.size - 1 - to_way_out)
+  prove every depth in 0..cells.size {
+    if reaches_depth(label, obstacle, side, depth) { to_way_in <= depth < cells.size - to_way_out }
+  }
+
+  to_way_in == 0 or to_way_in < to_way_out
 }
 
 // A jump's two gates face each other across its bar, so the nearer one is on the same side of it.
@@ -153,7 +190,9 @@ fn visit_of(label: Label, obstacles: [Obstacle]) -> Visit {
 
   obstacle = obstacles[first]
   last_cell = Cell { ..cell, column: label.last_column() }
-  if nearer_side(cell, obstacle) is some(side) and nearer_side(last_cell, obstacle) == side {
+  if nearer_side(cell, obstacle) is some(side)
+      and nearer_side(last_cell, obstacle) == side
+      and agrees_along(label, obstacle, side) {
     return Visit { obstacle: first, side }
   }
 

@@ -64,6 +64,22 @@ test "a number beside one arm of a curved tunnel doesn't send the dog into the o
     == ["{place}: 1 doesn't show which side of the tunnel at line 1, column 2 to enter from"]
 }
 
+test "a number halfway along a curved tunnel is reported, though one mouth is nearer" {
+  expect messages("    1\nooooooo\n      o\n      o") == [
+    "line 1, column 5: 1 doesn't show which side of the tunnel at line 2, column 1 to enter from",
+  ]
+}
+
+test "a number at a mouth is clear, even if it's beside the tunnel's other arm too" {
+  expect entries("ooo\no o\no 1\no") == [(0, 4, 8)]
+  expect entries("ooo\no o\no\no\n1") == [(0, 0, 16)]
+}
+
+test "a number that's short of halfway along a ramp is clear" {
+  expect entries("    1\n##########") == [(0, -2, 4)]
+  expect entries("     1\n##########") == [(0, 20, 4)]
+}
+
 test "the numbers count up from 1, with none left out or repeated" {
   expect messages("|") == ["the map has no numbers"]
   expect messages("1 | 1") == ["line 1, column 5: 1 is already at line 1, column 1"]
