@@ -61,6 +61,39 @@ test "of more than two equal ways, the leftmost and the rightmost are printed" {
   expect first_row("2|\n      1|") == "1 jump W 7.1 m left 194°, right 194° OR right 360°"
 }
 
+// The ramp is 8.944 m long, the leg is 5.949 m, and each of the two turns is 75.4998°.
+test "a distance or an angle is rounded only once" {
+  ramp = List.filled_by(8, row => "{" ".repeat(row + 2)}#").join("\n")
+  expect first_row("1{ramp[1..]}") == "1 ramp 8.9 m NW finish"
+  expect first_row("     \\   1\n    2      -") == "1 jump N 5.9 m right 243°"
+  expect first_row("1 |{"\n".repeat(29)}{" ".repeat(17)}2 |")
+    == "1 jump W 31.0 m right 75°, left 75°"
+}
+
+test "a way that's only just shorter is the one that's printed" {
+  text = """
+         2     --
+       1  ---
+       /
+      /
+     /
+    """
+  expect first_row(text) == "1 jump NW 6.2 m left 107°, right 171°"
+}
+
+test "two equal ways are both printed, however their lengths are made up" {
+  text = """
+         / /
+        /
+
+      |
+      |       \\
+      |           | 2
+    1
+    """
+  expect first_row(text) == "1 jump W 8.3 m left 18°, right 198° OR right 18°, left 198°"
+}
+
 test "every trap after an obstacle is printed, nearest first" {
   expect described("              ####\n1 |\n          ooo\n2 |").ends_with("""
     Traps:
