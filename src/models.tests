@@ -33,17 +33,21 @@ pub fn is_reachable(filled: [Cell], a: Point, b: Point, size: Int) -> Bool {
   false
 }
 
-pub fn millimeters(line: [Point]) -> Int { length(line, quarter_meter: 250) }
-pub fn micrometers(line: [Point]) -> Int { length(line, quarter_meter: 250_000) }
+pub const meter = 1_000_000_000_000
+pub const degree = 1_000_000_000
 
-// Each straight part is rounded up to a whole unit.
-fn length(line: [Point], quarter_meter: Int) -> Int {
+// Each straight part is written as a multiple of the simplest root that it can be, as √20 is 2√5.
+// Only that root is rounded, so two lines that are equally long get exactly the same answer.
+pub fn length(line: [Point]) -> Int {
   var total = 0
   for at in 1..line.size {
-    x = quarter_meter * (line[at].x - line[at - 1].x)
-    y = quarter_meter * (line[at].y - line[at - 1].y)
-    root = (x * x + y * y).isqrt()
-    total += if root * root == x * x + y * y { root } else { root + 1 }
+    (x, y) = (line[at].x - line[at - 1].x, line[at].y - line[at - 1].y)
+    square = x * x + y * y
+    if square == 0 { continue }
+    var multiple = square.isqrt()
+    while square % (multiple * multiple) != 0 { multiple -= 1 }
+    root = F64(square / (multiple * multiple)).sqrt() * F64(meter / 4)
+    total += multiple * (root.round().to_int() else panic("a root is finite"))
   }
 
   total
@@ -52,10 +56,10 @@ fn length(line: [Point], quarter_meter: Int) -> Int {
 // What a compass shows on the way from a to b, in degrees clockwise from the top of the map.
 fn bearing(a: Point, b: Point) -> F64 { F64(b.x - a.x).atan2(F64(a.y - b.y)).to_degrees() }
 
-// The turn from one bearing to another, in thousandths of a degree to the right.
+// The turn from one bearing to another, to the right, where `degree` is one degree.
 fn swing(from: F64, to: F64) -> Int {
-  thousandths = ((to - from) * 1000.0).round().to_int() else panic("a bearing is finite")
-  180_000 - (180_000 - thousandths).floor_mod(360_000)
+  angle = ((to - from) * F64(degree)).round().to_int() else panic("a bearing is finite")
+  180 * degree - (180 * degree - angle).floor_mod(360 * degree)
 }
 
 // Returns the swing at every whole point along the line, which is 0 where it runs straight on. So
@@ -76,10 +80,10 @@ pub fn swings(line: [Point]) -> List<Int> { steering(line).filter(angle => angle
 
 // Whether the dog would be tempted by this entrance of `obstacles[owner]`, as rule 6 has it.
 pub fn is_trap(obstacles: [Obstacle], way_out: Entrance, owner: Int, entrance: Entrance) -> Bool {
-  if not (0 < millimeters([way_out.point, entrance.point]) <= 8000) { return false }
+  if not (0 < length([way_out.point, entrance.point]) <= 8 * meter) { return false }
   toward = bearing(way_out.point, entrance.point)
-  if swing(bearing(way_out.point, way_out.gate), toward).abs() > 30_000 { return false }
-  if swing(toward, bearing(entrance.gate, entrance.point)).abs() >= 90_000 { return false }
+  if swing(bearing(way_out.point, way_out.gate), toward).abs() > 30 * degree { return false }
+  if swing(toward, bearing(entrance.gate, entrance.point)).abs() >= 90 * degree { return false }
   for at, obstacle in obstacles {
     for cell in obstacle.cells {
       if touches(way_out.gate, entrance.gate, cell) { return false }

@@ -119,16 +119,18 @@ test meters {
 // The rest of this file writes a report again from the plain models. It takes the visits and the
 // routes' lines from the real walk, and works out everything else for itself.
 
-fn plain_meters(millimeters: Int) -> Text {
-  "{((F64(millimeters) / 100.0).round() / 10.0).to_fixed(1)} m"
+fn plain_meters(length: Int) -> Text {
+  tenths = (10 * length + models.meter / 2) / models.meter
+  "{tenths / 10}.{tenths % 10} m"
 }
 
 fn plain_turn(hand: Str, angle: Int) -> Text? {
-  if angle.abs() < 500 { none } else { "{hand} {(F64(angle.abs()) / 1000.0).round()}°" }
+  degrees = (F64(angle.abs()) / F64(models.degree)).round()
+  if degrees == 0.0 { none } else { "{hand} {degrees}°" }
 }
 
 fn plain_hand(swing: Int) -> Str {
-  if swing == 180_000 { "about" } else if swing < 0 { "left" } else { "right" }
+  if swing == 180 * models.degree { "about" } else if swing < 0 { "left" } else { "right" }
 }
 
 fn plain_turns(line: [Point]) -> Text {
@@ -161,7 +163,7 @@ fn plain_obstacle(obstacle: Obstacle, side: Side) -> Text {
   through = plain_through(obstacle, side)
   swing = models.swings(through).sum()
   curve = plain_turn(if swing < 0 { "left" } else { "right" }, swing).map(turn => ", {turn}")
-  "{obstacle.kind.name} {plain_meters(models.millimeters(through))}{curve else ""}"
+  "{obstacle.kind.name} {plain_meters(models.length(through))}{curve else ""}"
 }
 
 fn plain_traps(all: [Obstacle], way_out: Entrance, next: Visit) -> List<Text> {
@@ -189,7 +191,7 @@ fn plain_traps(all: [Obstacle], way_out: Entrance, next: Visit) -> List<Text> {
       }
 
       name = "{if at == next.obstacle { wrong } else { "" }}{obstacle.kind.name}"
-      gap = models.millimeters([way_out.point, entrance.point])
+      gap = models.length([way_out.point, entrance.point])
       place = "line {cell.row + 1}, column {cell.column + 1}"
       found.push((gap, "the {name} at {place}, {plain_meters(gap)} ahead"))
     }
@@ -206,17 +208,17 @@ fn plain_report(numbered: Course, steps: [Step]) -> List<Text> {
     obstacle = numbered.obstacles[visit.obstacle]
     (way_in, way_out) = plain_ends(obstacle, visit.side)
     start = "{at + 1} {plain_obstacle(obstacle, visit.side)} {plain_from(way_in)}"
-    length += models.millimeters(plain_through(obstacle, visit.side))
+    length += models.length(plain_through(obstacle, visit.side))
     next = numbered.visits.get(at + 1) else {
       rows.push("{start} finish")
       break
     }
 
     leg = steps[at].leg else panic("only the last step has no leg")
-    run = models.millimeters(leg.routes[0].line)
+    run = models.length(leg.routes[0].line)
     var ways = List<Text>()
     for route in leg.routes {
-      expect models.millimeters(route.line) == run
+      expect models.length(route.line) == run
       ways.push_unique(plain_turns(route.line))
     }
 

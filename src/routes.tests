@@ -61,7 +61,7 @@ fn plain_routes(start: Point, goal: Point, filled: [Cell]) -> List<List<Point>> 
   for a in points {
     for b in points {
       if a != b and not filled.any(cell => models.touches(a, b, cell)) {
-        edges.push((a, b, models.millimeters([a, b])))
+        edges.push((a, b, models.length([a, b])))
       }
     }
   }
@@ -83,8 +83,7 @@ fn plain_routes(start: Point, goal: Point, filled: [Cell]) -> List<List<Point>> 
     }
   }
 
-  finest = found.map(route => models.micrometers(route)).min()
-  found.filter(route => models.micrometers(route) == finest)
+  found
 }
 
 // Scatters up to `most` bars, and checks the routes between two of their gates.
@@ -97,19 +96,20 @@ fn expect_plain_routes(seed: u32, most: Int) {
 
   found = obstacles.recognize(symbols)
   ring = Ring(found)
-  filled = symbols.keys()
   open = found
     .flat_map(obstacle => [obstacle.front, obstacle.back])
     .filter(entrance => ring.is_clear(entrance.gate, entrance.gate))
   way_out = rng.choice(open) else return
-  goal = open[rng.below(open.size)].gate
+  expect_plain_routes_to(open[rng.below(open.size)].gate, way_out, ring, filled: symbols.keys())
+}
 
+fn expect_plain_routes_to(goal: Point, way_out: Entrance, ring: Ring, filled: [Cell]) {
   routes = shortest(ring, way_out, goal)
   best = plain_routes(way_out.gate, goal, filled)
   expect (routes.size > 0) == models.is_reachable(filled, way_out.gate, goal, size)
   for route in routes {
     expect route.first() == way_out.gate and route.last() == goal
-    expect line_millimeters(route) == models.millimeters(best[0])
+    expect models.length(route) == models.length(best[0])
     for at in 1..route.size {
       expect not filled.any(cell => models.touches(route[at - 1], route[at], cell))
     }
@@ -129,6 +129,19 @@ test "among scattered bars, a route is clear and shortest, and is found if there
 
 test "among a few bars, where ties are common, both ways are found" (seed: u32) {
   for offset in 0..20 { expect_plain_routes(seed +% u32(offset), most: 5) }
+}
+
+// Somewhere behind a bar, the two ways round it are equally long. Near there, a hair decides.
+test "to every point behind a bar, the shorter way round is taken, or both if they're equal" {
+  map = sheet.read(each("\n\n    /\n   /\n  /", "\n\n   |\n   |", "\n\n\n  ---"))
+  ring = Ring(obstacles.recognize(map.symbols))
+  gate = Point { x: each(0..8), y: each(0, 1) }
+  way_out = Entrance { point: gate.minus(Point { x: 2, y: 0 }), gate }
+  for x in 0..2 * size {
+    for y in 20..4 * size {
+      expect_plain_routes_to(Point { x, y }, way_out, ring, filled: map.symbols.keys())
+    }
+  }
 }
 
 // With this seed both ways begin with two left turns of 90°, and one of them makes its second
