@@ -37,6 +37,8 @@ SPEC.md is a brief, and came with no map from the club. These answers are ours, 
 - A course is refused if another obstacle blocks a way in or out that it uses, or walls off a leg.
 - Mistakes are reported a stage at a time: characters, shapes, where the numbers are, their order,
   blocked entrances, and the first leg that's walled off. `mirror` refuses the same maps as `walk`.
+- Two ways are equally long if they differ by no more than a nanometre. If both have the same turns,
+  those are printed once.
 - Bends to the same side add up to one turn. A tunnel shows only what all its bends add up to.
   Turning straight back, as between the visits in `1 | 2`, is called `about`.
 - The length runs from the first obstacle's entrance to the last one's exit. It's rounded once, so

@@ -178,27 +178,12 @@ pub proof fn every_point_counts(a: Point, b: Point, part: Int, whole: Int, cell:
 // Is above 0 if `other` points to the right of this step, and below 0 if it points to the left.
 pub fn Point.cross(self, other: Point) -> Int { @x * other.y - @y * other.x }
 
-const millimeters_per_unit = 250.0
+// Lengths aren't rounded until they're printed, since the errors would add up along a line.
+pub fn meters(a: Point, b: Point) -> F64 { F64(distance_squared(a, b)).sqrt() / 4.0 }
 
-// Rounds up, so that a straight line is never longer than a detour.
-pub fn millimeters(a: Point, b: Point) -> Int {
-  (F64(distance_squared(a, b)).sqrt() * millimeters_per_unit).ceil().to_int()
-    else panic("the root of an Int fits in one")
-}
-
-pub fn line_millimeters(line: [Point]) -> Int {
-  var total = 0
-  for at in 1..line.size { total += millimeters(line[at - 1], line[at]) }
-  total
-}
-
-pub fn line_micrometers(line: [Point]) -> Int {
-  var total = 0
-  for at in 1..line.size {
-    length = F64(distance_squared(line[at - 1], line[at])).sqrt() * millimeters_per_unit * 1000.0
-    total += length.ceil().to_int() else panic("the root of an Int fits in one")
-  }
-
+pub fn line_meters(line: [Point]) -> F64 {
+  var total = 0.0
+  for at in 1..line.size { total += meters(line[at - 1], line[at]) }
   total
 }
 
@@ -216,5 +201,5 @@ pub proof fn mirroring_keeps_distances(
 ) {
   require are_mirrored(a, mirror_a, x_sum), are_mirrored(b, mirror_b, x_sum)
 
-  claim millimeters(mirror_a, mirror_b) == millimeters(a, b)
+  claim identical(meters(mirror_a, mirror_b), meters(a, b))
 }

@@ -18,10 +18,7 @@ fn compass(step: Point) -> Text {
   "{north_south}{east_west}"
 }
 
-fn meters(millimeters: Int) -> Text {
-  tenths = (millimeters + 50) / 100
-  "{tenths / 10}.{tenths % 10} m"
-}
+fn meters_text(meters: F64) -> Text { "{((meters * 10.0).round() / 10.0).to_fixed(1)} m" }
 
 fn turn_text(turn: Turn) -> Text { "{turn.hand.name} {turn.degrees()}°" }
 
@@ -37,10 +34,10 @@ fn turns_text(leg: Leg) -> Text {
 
 fn row(course: Course, number: Int, step: Step) -> List<Text> {
   kind = course.obstacles[step.visit.obstacle].kind
-  length = if kind is :jump { "" } else { " {meters(step.through_millimeters)}" }
+  length = if kind is :jump { "" } else { " {meters_text(step.through_meters)}" }
   curve = if step.curve is some(turn) { ", {turn_text(turn)}" } else { "" }
   onward: List<Text> = if step.leg is some(leg) {
-    [meters(leg.millimeters), turns_text(leg)]
+    [meters_text(leg.meters), turns_text(leg)]
   } else {
     ["finish"]
   }
@@ -57,7 +54,7 @@ fn trap_text(course: Course, trap: Trap, next: Visit) -> Text {
     "the {obstacle.kind.name}"
   }
 
-  "{what} at {obstacle.cell_at(trap.visit.side).place()}, {meters(trap.millimeters)} ahead"
+  "{what} at {obstacle.cell_at(trap.visit.side).place()}, {meters_text(trap.meters)} ahead"
 }
 
 fn traps_text(course: Course, steps: [Step]) -> Text {
@@ -76,5 +73,5 @@ pub fn describe(course: Course, steps: [Step]) -> Text {
   var rows: List<List<Text>> = [["No", "Obstacle", "From", "To next", "Turns on the way"]]
   for at, step in steps { rows.push(row(course, at + 1, step)) }
   listing = unicode.format_table(rows, [:right, :left, :left, :right])
-  "{listing}\nLength: {meters(steps.sum(step => step.millimeters()))}\n{traps_text(course, steps)}"
+  "{listing}\nLength: {meters_text(steps.sum(step => step.meters()))}\n{traps_text(course, steps)}"
 }

@@ -109,11 +109,12 @@ test "the next jump is a trap only from its wrong side" {
   expect described("1 |     2 |").ends_with("Traps: none\n")
 }
 
-test meters {
-  0    => "0.0 m"
-  49   => "0.0 m"
-  50   => "0.1 m"
-  9950 => "10.0 m"
+test meters_text {
+  0.0    => "0.0 m"
+  0.0499 => "0.0 m"
+  0.05   => "0.1 m"
+  0.25   => "0.3 m"
+  9.95   => "10.0 m"
 }
 
 // The rest of this file writes a report again from the plain models. It takes the visits and the

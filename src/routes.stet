@@ -1,5 +1,5 @@
 // Finds the shortest way from one obstacle to the next, round whatever is between them.
-import ./geometry { Point, distance_squared, line_micrometers, line_millimeters, millimeters }
+import ./geometry { Point, distance_squared, line_meters, meters }
 import ./obstacles { Entrance, Obstacle }
 import ./ring { Ring, misses_all }
 import ./turns
@@ -11,7 +11,11 @@ table Lean | sign: Int {
 }
 
 // Most detours are shorter than this, so the search begins with the corners that allow one.
-const first_detour_millimeters = 4000
+const first_detour_meters = 4.0
+
+// Two routes whose lengths differ by no more than this are equally long. It's far more than a sum
+// of floats is out by, and far less than any bend adds in a ring.
+const tie_meters = 1e-9
 
 // The route runs from `start` to `goal`, and no part of it touches an obstacle.
 pub spec fn joins(route: [Point], start: Point, goal: Point, obstacles: [Obstacle]) -> Bool {
@@ -32,27 +36,26 @@ pub fn shortest(ring: Ring, way_out: Entrance, goal: Point) -> List<List<Point>>
   start = way_out.gate
   if ring.is_clear(start, goal) { return [[start, goal]] }
 
-  var detour = first_detour_millimeters
+  var detour = first_detour_meters
   loop {
     // No route within the limit can use a corner that's left out.
-    limit = millimeters(start, goal) + detour
-    corners =
-      ring.corners.filter(corner => millimeters(start, corner) + millimeters(corner, goal) <= limit)
+    limit = meters(start, goal) + detour
+    corners = ring.corners.filter(corner => meters(start, corner) + meters(corner, goal) <= limit)
     has_every_corner = corners.size == ring.corners.size
     if search(ring, way_out, goal, corners, :left) is some(left) {
-      if has_every_corner or line_millimeters(left) <= limit {
+      if has_every_corner or line_meters(left) + tie_meters < limit {
         right = search(ring, way_out, goal, corners, :right) else panic("a lean only breaks ties")
         return if left == right { [left] } else { [left, right] }
       }
     }
 
     if has_every_corner { return [] }
-    detour *= 2
+    detour *= 2.0
   }
 }
 
 // `so_far` is the length of the best route to here that's known, which comes from `previous`.
-type Node { point: Point, so_far: Int? = none, previous: Size? = none, is_settled: Bool = false }
+type Node { point: Point, so_far: F64? = none, previous: Size? = none, is_settled: Bool = false }
 
 // Each node that's been reached is the start, or has a clear line from another that has.
 spec fn are_linked(nodes: [Node], start: Point, obstacles: [Obstacle]) -> Bool {
@@ -78,7 +81,7 @@ fn search(
   claim if result is some(route) { joins(route, way_out.gate, goal, ring.obstacles) }
 
   start = way_out.gate
-  var nodes: List<Node> = [Node { point: start, so_far: 0 }, Node { point: goal }]
+  var nodes: List<Node> = [Node { point: start, so_far: 0.0 }, Node { point: goal }]
   for point in corners {
     invariant are_linked(nodes, start, ring.obstacles)
 
@@ -101,10 +104,10 @@ fn search(
 
       if nodes[at].is_settled { continue }
       there = nodes[at].point
-      length = so_far + millimeters(here, there)
+      length = so_far + meters(here, there)
       if nodes[at].so_far is some(best) {
-        if best < length { continue }
-        if best == length
+        if length > best + tie_meters { continue }
+        if length >= best - tie_meters
             and rank(route_to(nodes, at), way_out, lean)
               <= rank(route_to(nodes, current) + [there], way_out, lean) {
           continue
@@ -119,12 +122,11 @@ fn search(
   }
 }
 
-// Chooses between routes that are the same to the millimeter, and the lower rank wins. On a long
-// leg a needless bend can add less than that, so a finer length comes first. Then each bend counts
-// in turn: it's best to turn to the lean's side, soon and sharply, and else to run straight on.
+// Chooses between routes that are equally long, and the lower rank wins. Each bend counts in turn:
+// it's best to turn to the lean's side, soon and sharply, and else to run straight on.
 fn rank(route: [Point], way_out: Entrance, lean: Lean) -> List<Int> {
   line = [way_out.point] + route
-  var ranks: List<Int> = [line_micrometers(route)], last_bend = line[0]
+  var ranks = List<Int>(), last_bend = line[0]
   for at in 1..line.size - 1 {
     bend = turns.turn(line[at].minus(line[at - 1]), line[at + 1].minus(line[at])) else continue
     away = match bend.hand {
@@ -140,18 +142,18 @@ fn rank(route: [Point], way_out: Entrance, lean: Lean) -> List<Int> {
   ranks + [0]
 }
 
-// Returns the position of the node to settle next, and the length of the route to it. Of nodes that
-// promise the same, the nearer comes first, so none is settled before all its best routes are
-// known.
-fn most_promising(nodes: [Node], goal: Point) -> (Size, Int)? {
+// Returns the position of the node to settle next, and the length of the route to it. The rest of
+// the way counts for a little less than it is, so each node of a route promises clearly more than
+// the next, and none is settled before all its best routes are known.
+fn most_promising(nodes: [Node], goal: Point) -> (Size, F64)? {
   claim if result is some((at, _)) { at < nodes.size and nodes[at].so_far is not none }
 
-  var open = List<(Size, Int)>()
+  var open = List<(Size, F64)>()
   for at, node in nodes {
     if not node.is_settled and node.so_far is some(so_far) { open.push((at, so_far)) }
   }
 
-  open.min_by(((at, so_far)) => (so_far + millimeters(nodes[at].point, goal), so_far))
+  open.min_by(((at, so_far)) => so_far + 0.999_999 * meters(nodes[at].point, goal))
 }
 
 fn route_to(nodes: [Node], end: Size) -> List<Point> {

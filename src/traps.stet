@@ -1,11 +1,11 @@
 // Finds the wrong entrances that a dog sees straight ahead as it leaves an obstacle.
 import ./course { Visit }
-import ./geometry { millimeters }
+import ./geometry { distance_squared, meters }
 import ./obstacles { Entrance, Obstacle, Side }
 import ./ring { Ring, is_unblocked, misses_all }
 
 // `visit` is the one that the dog would make by mistake.
-pub data Trap { visit: Visit, millimeters: Int }
+pub data Trap { visit: Visit, meters: F64 }
 
 const reach = 32  // 8 m
 
@@ -81,6 +81,11 @@ fn is_tempting(
     and is_in_sight(ring, obstacles, way_out, visit)
 }
 
+// Orders traps as their distances do, in whole numbers.
+fn farness(trap: Trap, obstacles: [Obstacle], way_out: Entrance) -> Int {
+  distance_squared(way_out.point, obstacles[trap.visit.obstacle].entrance(trap.visit.side).point)
+}
+
 // Returns the traps, nearest first. The wrong side of the next obstacle can be one.
 pub fn ahead_of(ring: Ring, obstacles: [Obstacle], way_out: Entrance, next: Visit) -> List<Trap> {
   proved require ring.obstacles == obstacles
@@ -93,7 +98,9 @@ pub fn ahead_of(ring: Ring, obstacles: [Obstacle], way_out: Entrance, next: Visi
   }
 
   claim are_the_traps(result, obstacles, way_out, next)
-  claim every at in 1..result.size { result[at - 1].millimeters <= result[at].millimeters }
+  claim every at in 1..result.size {
+    farness(result[at - 1], obstacles, way_out) <= farness(result[at], obstacles, way_out)
+  }
 
   var traps = List<Trap>()
   for at in 0..obstacles.size {
@@ -109,11 +116,11 @@ pub fn ahead_of(ring: Ring, obstacles: [Obstacle], way_out: Entrance, next: Visi
       if is_tempting(ring, obstacles, way_out, visit, next) {
         traps.push(Trap {
           visit,
-          millimeters: millimeters(way_out.point, obstacles[at].entrance(side).point),
+          meters: meters(way_out.point, obstacles[at].entrance(side).point),
         })
       }
     }
   }
 
-  traps.sorted_by(trap => trap.millimeters)
+  traps.sorted_by(trap => farness(trap, obstacles, way_out))
 }

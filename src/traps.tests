@@ -2,19 +2,19 @@ import ./geometry { Point }
 import ./sheet
 
 // Returns the traps after number 1, each as its kind and its distance.
-fn traps(text: Str) -> List<(obstacles.Kind, Int)> {
+fn traps(text: Str) -> List<(obstacles.Kind, F64)> {
   map = course.read(sheet.read(text))
   found = ahead_of(Ring(map.obstacles), map.obstacles, map.way_out(map.visits[0]), map.visits[1])
-  found.map(trap => (map.obstacles[trap.visit.obstacle].kind, trap.millimeters))
+  found.map(trap => (map.obstacles[trap.visit.obstacle].kind, trap.meters))
 }
 
 test "a trap is at most 8 m ahead" {
-  expect traps("1 |{" ".repeat(15)}|\n\n2 |") == [(:jump, 8000)]
+  expect traps("1 |{" ".repeat(15)}|\n\n2 |") == [(:jump, 8.0)]
   expect traps("1 |{" ".repeat(16)}|\n\n2 |") == []
 }
 
 test "a trap is at most 30° to the side" {
-  expect traps("2 |\n\n1 |\n\n         |") == [(:jump, 4032)]
+  expect traps("2 |\n\n1 |\n\n         |") == [(:jump, 16.25.sqrt())]
   expect traps("2 |\n\n1 |\n\n        |") == []
 }
 
@@ -23,8 +23,8 @@ test "the next obstacle isn't a trap, and hides what's behind it" {
 }
 
 test "the wrong side or mouth of the next obstacle is a trap" {
-  expect traps("1 |       | 2") == [(:jump, 4000)]
-  expect traps("1 |       ooo\n            o\n        2 ooo") == [(:tunnel, 3750)]
+  expect traps("1 |       | 2") == [(:jump, 4.0)]
+  expect traps("1 |       ooo\n            o\n        2 ooo") == [(:tunnel, 3.75)]
 }
 
 test "what's behind the dog, or turned away from it, isn't a trap" {
@@ -34,8 +34,8 @@ test "what's behind the dog, or turned away from it, isn't a trap" {
 }
 
 test "an entrance that another obstacle shuts isn't a trap, though its gate is in sight" {
-  expect traps("1 |\n       o\n        o\n2 |") == [(:tunnel, 2305)]
-  expect traps("1 |\n      -o\n        o\n2 |") == [(:jump, 2237)]
+  expect traps("1 |\n       o\n        o\n2 |") == [(:tunnel, 5.3125.sqrt())]
+  expect traps("1 |\n      -o\n        o\n2 |") == [(:jump, 5.0.sqrt())]
 }
 
 test "the nearest trap comes first" {

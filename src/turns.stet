@@ -4,10 +4,12 @@ import ./geometry { Point, are_mirrored }
 // `about` is straight back the way that the dog came, which is neither left nor right.
 pub type Hand = left | right | about
 
-// Angles are in thousandths of a degree, so that their sum can be rounded once.
+const degree = 1_000_000_000
+
+// Angles are in billionths of a degree, so that their sum can be rounded once.
 pub data Turn { hand: Hand, angle: Int }
 
-pub fn Turn.degrees(self) -> Int { (@angle + 500) / 1000 }
+pub fn Turn.degrees(self) -> Int { (@angle + degree / 2) / degree }
 
 spec fn is_straight_on(before: Point, after: Point) -> Bool {
   before.x * after.y == before.y * after.x and before.x * after.x + before.y * after.y >= 0
@@ -31,7 +33,7 @@ pub fn turn(before: Point, after: Point) -> Turn? {
 }
 
 fn angle_of(sideways: Int, forward: Int) -> Int {
-  (F64(sideways).atan2(F64(forward)).to_degrees() * 1000.0).round().to_int()
+  (F64(sideways).atan2(F64(forward)).to_degrees() * F64(degree)).round().to_int()
     else panic("an angle is finite")
 }
 

@@ -21,5 +21,5 @@ test "bends to one side add up, and an S has two turns" {
   expect turns([(0, 0), (4, 0), (8, 4), (12, 4)]) == [(:right, 45), (:left, 45)]
   expect overall(line([(0, 0), (4, 0), (8, 4), (12, 4)])) == none
   expect overall(line([(0, 0), (4, 0), (8, 4), (12, 4), (12, 0)]))
-    == Turn { hand: :left, angle: 90_000 }
+    == Turn { hand: :left, angle: 90 * degree }
 }

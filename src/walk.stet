@@ -1,6 +1,6 @@
 // Joins a course's visits into the dog's whole path.
 import ./course { Course, Visit }
-import ./geometry { Point, line_millimeters }
+import ./geometry { Point, line_meters }
 import ./problems { BadMap, Problem, fail_if_any }
 import ./ring { Ring, is_unblocked }
 import ./routes { joins }
@@ -11,13 +11,13 @@ import ./turns { Turn }
 pub data Route { line: List<Point>, turns: List<Turn> }
 
 // The run between two obstacles. It has two routes if it's just as short to go left as right.
-pub data Leg { routes: List<Route>, millimeters: Int, traps: List<Trap> }
+pub data Leg { routes: List<Route>, meters: F64, traps: List<Trap> }
 
-// One visit, and the leg that follows it unless it's the last. `through_millimeters` and `curve`
+// One visit, and the leg that follows it unless it's the last. `through_meters` and `curve`
 // are about the obstacle itself.
-pub data Step { visit: Visit, through_millimeters: Int, curve: Turn?, leg: Leg? }
+pub data Step { visit: Visit, through_meters: F64, curve: Turn?, leg: Leg? }
 
-pub fn Step.millimeters(self) -> Int { @through_millimeters + (@leg?.millimeters else 0) }
+pub fn Step.meters(self) -> F64 { @through_meters + (@leg?.meters else 0.0) }
 
 // Every step but the last has a leg, whose traps are those that the dog sees from its way out.
 spec fn warns_rightly(course: Course, at: Size, leg: Leg?) -> Bool {
@@ -104,7 +104,7 @@ fn step(course: Course, ring: Ring, at: Size) -> Step {
     }
   }
 
-  Step { visit, through_millimeters: line_millimeters(through), curve: turns.overall(through), leg }
+  Step { visit, through_meters: line_meters(through), curve: turns.overall(through), leg }
 }
 
 fn check_entrances(course: Course, ring: Ring) {
@@ -145,7 +145,7 @@ fn leg_between(course: Course, ring: Ring, visit: Visit, next: Visit) -> Leg? {
   })
 
   Leg {
-    millimeters: line_millimeters((try found.first()).line),
+    meters: try found.map(route => line_meters(route.line)).min(),
     routes: found,
     traps: traps.ahead_of(ring, course.obstacles, way_out, next),
   }

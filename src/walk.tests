@@ -15,17 +15,16 @@ fn first_turns(text: Str) -> List<List<(Hand, Int)>> {
 }
 
 test "distances run from bar to bar, and along tunnels and ramps" {
-  expect walked("1 |       2 |   3 ######")
-      .map(step => (step.through_millimeters, step.millimeters()))
-    == [(0, 5000), (0, 2750), (3000, 3000)]
+  expect walked("1 |       2 |   3 ######").map(step => (step.through_meters, step.meters()))
+    == [(0.0, 5.0), (0.0, 2.75), (3.0, 3.0)]
   expect first_turns("1 |       2 |") == [[]]
 }
 
 test "a tunnel curves one way from one mouth, and the other way from the other" {
   [there, back] = walked("ooooo\no   o\n1   2") else panic("the map has two numbers")
-  expect there.through_millimeters == 5000 and back.through_millimeters == 5000
-  expect there.curve == Turn { hand: :right, angle: 180_000 }
-  expect back.curve == Turn { hand: :left, angle: 180_000 }
+  expect there.through_meters == 5.0 and back.through_meters == 5.0
+  expect there.curve == Turn { hand: :right, angle: 180_000_000_000 }
+  expect back.curve == Turn { hand: :left, angle: 180_000_000_000 }
 }
 
 test "a number on the far side sends the dog round the wing" {

@@ -25,11 +25,11 @@ fn expect_mirror_image(text: Str) {
     image = mirror_steps[at]
     expect mirror_numbered.obstacles[image.visit.obstacle].kind
       == numbered.obstacles[step.visit.obstacle].kind
-    expect image.through_millimeters == step.through_millimeters
+    expect image.through_meters == step.through_meters
     expect image.curve == step.curve.map(swapped)
-    expect image.leg?.millimeters == step.leg?.millimeters
+    expect image.leg?.meters == step.leg?.meters
     (some(leg), some(mirror_leg)) = (step.leg, image.leg) else continue
-    expect mirror_leg.traps.map(trap => trap.millimeters) == leg.traps.map(trap => trap.millimeters)
+    expect mirror_leg.traps.map(trap => trap.meters) == leg.traps.map(trap => trap.meters)
     expect mirror_leg.routes.map(route => route.turns)
       == leg.routes.map(route => route.turns.map(swapped)).reversed()
   }
