@@ -30,6 +30,12 @@ test "a trap is marked in front of its entrance" {
   expect drawn("1 |       3|\n\n\n\n      2 |").lines()[0] == "1: 1 |.     !3|"
 }
 
+test "a trap is marked on the dog's side of a slanted bar, and in front of a slanted mouth" {
+  expect drawn("1 |       /\n         /\n\n2 |").lines()[..2] == ["1: 1 |.     !/", "2:   .      /"]
+  expect drawn("         | 1\n o\no\n         | 2").lines()[..2]
+    == ["1:   !     .| 1", "2:  o       ."]
+}
+
 test "each of several traps is marked" {
   expect drawn("              ####\n1 |\n          ooo\n2 |") == """
     1:              !####
