@@ -92,6 +92,14 @@ fn suits(mark: u8, a: Point, b: Point) -> Bool {
   }
 }
 
+// Whether the cell is on the way from the dog to the entrance, with its middle on the dog's side.
+fn is_before(cell: Cell, lure: [(Point, Point)]) -> Bool {
+  (entrance, gate) = lure[0]
+  (x, y) = (2 * cell.column - entrance.x, 4 * cell.row - entrance.y)
+  x * (gate.x - entrance.x) + y * (gate.y - entrance.y) > 0
+    and lure.any(((a, b)) => models.touches(a, b, cell))
+}
+
 // Each row and each column whose middle the line crosses has something in a cell that it touches.
 fn is_unbroken(a: Point, b: Point, cells: [Cell]) -> Bool {
   touched = cells.filter(cell => models.touches(a, b, cell))
@@ -128,7 +136,7 @@ test "a generated map's drawing shows the whole path and each trap, and nothing 
 
     for cell, mark in marks {
       if mark == '!' {
-        expect lures.any(lure => lure.any(((a, b)) => models.touches(a, b, cell)))
+        expect lures.any(lure => is_before(cell, lure))
       } else {
         expect path.any(((a, b)) => models.touches(a, b, cell) and suits(mark, a, b))
       }
@@ -139,7 +147,7 @@ test "a generated map's drawing shows the whole path and each trap, and nothing 
     // A trap goes unmarked only if the map's own characters leave no room on the way to it.
     warnings = marks.keys().filter(cell => marks[cell] == '!')
     for lure in lures {
-      expect lure.any(((a, b)) => warnings.any(cell => models.touches(a, b, cell)))
+      expect warnings.any(cell => is_before(cell, lure))
         or lure.all(((a, b)) => is_unbroken(a, b, map.characters().keys()))
     }
   }
