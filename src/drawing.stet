@@ -1,6 +1,7 @@
 // Draws a walk over its map.
 import ./course { Course }
-import ./geometry { Cell, Point, cell_height, cell_width }
+import ./geometry { Cell, Point, any_cell_along, cell_height, cell_width, distance_squared }
+import ./obstacles { Entrance }
 import ./sheet { Sheet }
 import ./walk { Step }
 
@@ -40,6 +41,30 @@ fn arrow(step: Point) -> Char {
   }
 }
 
+// Returns the free cell in front of the entrance that's nearest to its gate. A number is often
+// typed at the gate, so any cell on the dog's way there will do.
+fn warning_cell(entrance: Entrance, dog: Point, taken: Map<Cell, Char>) -> Cell? {
+  (cells_along(entrance.point, entrance.gate) + cells_along(entrance.gate, dog))
+    .filter(cell => not taken.has(cell))
+    .filter(cell => cell.center().minus(entrance.point).dot(entrance.outward()) > 0)
+    .min_by(
+      cell => (
+        distance_squared(cell.center(), entrance.gate),
+        distance_squared(cell.center(), entrance.point),
+      )
+    )
+}
+
+fn cells_along(a: Point, b: Point) -> List<Cell> {
+  var cells = List<Cell>()
+  _ = any_cell_along(a, b, cell => {
+    cells.push(cell)
+    false
+  })
+
+  cells
+}
+
 // Returns the marks for the path and its traps. None of them is in a cell that's `taken`.
 fn marks(course: Course, steps: [Step], taken: Map<Cell, Char>) -> Map<Cell, Char> {
   var footsteps = Map<Cell, Char>(), arrows = List<(Cell, Char)>(), warnings = List<(Cell, Char)>()
@@ -51,14 +76,9 @@ fn marks(course: Course, steps: [Step], taken: Map<Cell, Char>) -> Map<Cell, Cha
       if free.size > 0 { arrows.push(free[free.size / 2]) }
     }
 
-    // A number is often typed at the gate, so the warning goes on the way to it.
     for trap in leg.traps {
-      approach = trail([
-        course.way_in(trap.visit).point,
-        course.way_in(trap.visit).gate,
-        course.way_out(step.visit).gate,
-      ])
-      if approach.first_where(((cell, _)) => not taken.has(cell)) is some((cell, _)) {
+      dog = course.way_out(step.visit).gate
+      if warning_cell(course.way_in(trap.visit), dog, taken) is some(cell) {
         warnings.push((cell, warning))
       }
     }

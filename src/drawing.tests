@@ -36,6 +36,10 @@ test "a trap is marked on the dog's side of a slanted bar, and in front of a sla
     == ["1:   !     .| 1", "2:  o       ."]
 }
 
+test "a trap that's seen edge on is marked, though a number is at its gate" {
+  expect drawn("3#\n  #\n\n\n  1|     2|\n\n\n  4|").lines()[4] == "4:   !       .."
+}
+
 test "each of several traps is marked" {
   expect drawn("              ####\n1 |\n          ooo\n2 |") == """
     1:              !####
@@ -147,8 +151,13 @@ test "a generated map's drawing shows the whole path and each trap, and nothing 
     // A trap goes unmarked only if the map's own characters leave no room on the way to it.
     warnings = marks.keys().filter(cell => marks[cell] == '!')
     for lure in lures {
-      expect warnings.any(cell => is_before(cell, lure))
-        or lure.all(((a, b)) => is_unbroken(a, b, map.characters().keys()))
+      if warnings.any(cell => is_before(cell, lure)) { continue }
+      for row in -1..=text.lines().size {
+        for column in -1..=text.lines()[0].size {
+          expect map.characters().has(Cell { row, column })
+            or not is_before(Cell { row, column }, lure)
+        }
+      }
     }
   }
 }
