@@ -26,6 +26,10 @@ test "a note may be indented, even after e-mail has changed its spaces" {
   expect read("{note}\n1 |").text() == "{note}\n1 |\n"
 }
 
+test "a note that follows a page break is still a note in the mirrored map" {
+  expect read(read("\u{C}; klass 2\n1 |").mirrored().text()).text() == " ; klass 2\n| 1\n"
+}
+
 test "every stray character is reported, in columns of characters" {
   expect messages("å\t|\n 1,") == [
     "line 1, column 1: 'å' (U+00E5) isn't a map symbol; a note's line begins with ;",
