@@ -66,3 +66,16 @@ test "mirroring a map twice gives it back" (pieces: List<Piece>) {
 test "a note can't send commands to the terminal" {
   expect read(";\tå\u{1B}[2J").text() == "; å\u{FFFD}[2J\n"
 }
+
+fn expect_reads_back(text: Str) {
+  typed = read(text) catch BadMap(_) { return }
+  expect read(typed.text()) == typed
+}
+
+test "a map that's accepted reads back as it's printed, whatever character is beside a note" {
+  for code in 0..=0xFFFF {
+    character = Char.of(u32(code)) else continue
+    expect_reads_back("{character}; a\n1 |")
+    expect_reads_back("1 |\n;{character}")
+  }
+}
