@@ -45,5 +45,6 @@ SPEC.md is a brief, and came with no map from the club. These answers are ours, 
   it can differ a little from the sum of the rows. There are no traps after the last obstacle.
 - Mistakes are placed in the map as it was typed. With `--mirror`, traps are placed in the mirrored
   map, which is flipped between its own leftmost and rightmost characters.
-- A note may be indented. Its line counts as empty ground, and its control characters are replaced
-  when it's printed. Outside a note, a tab is refused, and a no-break space is a space.
+- A note may be indented. Its line counts as empty ground. When it's printed, its tabs, page breaks
+  and carriage returns become spaces, and other control characters are replaced. Outside a note, a
+  tab is refused, and a no-break space is a space.

@@ -26,9 +26,8 @@ pub fn Label.last_column(self) -> Int { @start.column + @text.size - 1 }
 pub fn read(text: Str) -> Sheet {
   var sheet = Sheet { symbols: Map(), labels: [], notes: Map() }, problems = List<Problem>()
   for row, line in text.trim_prefix("\u{FEFF}").lines() {
-    if line.replace("\u{A0}", " ").trim_start().starts_with(";") {
-      // Notes are printed, and someone else may have written them.
-      sheet.notes[row] = printf.replace_control_chars(line.replace("\t", " "))
+    if note_in(line) is some(note) {
+      sheet.notes[row] = note
     } else {
       sheet.read_row(row, line.char_list(), edit problems)
     }
@@ -36,6 +35,14 @@ pub fn read(text: Str) -> Sheet {
 
   fail_if_any(problems)
   sheet
+}
+
+// Returns the line as it's safe to print, if it's a note. Someone else may have written it.
+fn note_in(line: Str) -> Text? {
+  var spaced = copy line
+  for blank in ["\t", "\u{B}", "\u{C}", "\r"] { spaced = spaced.replace(blank, " ") }
+  safe = printf.replace_control_chars(spaced)
+  if safe.replace("\u{A0}", " ").trim_start().starts_with(";") { safe } else { none }
 }
 
 fn Sheet.read_row(edit self, row: Int, characters: [Char], edit problems: List<Problem>) {
