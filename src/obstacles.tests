@@ -1,3 +1,4 @@
+import random
 import ./problems { BadMap }
 
 fn shapes(text: Str) -> List<Obstacle> { recognize(sheet.read(text).symbols) }
@@ -50,4 +51,40 @@ test "every shape that has no two clear ends is reported" {
     "line 1, column 12: a ramp bends here, but has to be straight",
     "line 1, column 16: this shape is a closed ring, with no way in",
   ]
+}
+
+// Wanders from the middle of a map, and stops before it would touch anything but its last two
+// cells.
+fn winding_chain(seed: u32) -> List<Cell> {
+  headings = [(0, 1), (1, 1), (1, 0), (1, -1), (0, -1), (-1, -1), (-1, 0), (-1, 1)]
+  var rng = random.new(seed), heading = rng.below(8), chain = cells([(30, 30)])
+  for _ in 0..=rng.below(30) {
+    next = chain[chain.size - 1].shifted(headings[heading].0, headings[heading].1)
+    touches = chain[..max(chain.size - 2, 0)].any(cell => {
+      (cell.row - next.row).abs() <= 1 and (cell.column - next.column).abs() <= 1
+    })
+
+    if touches { break }
+    chain.push(next)
+
+    // It turns by up to a right angle.
+    heading = (heading + rng.below(5) - 2).floor_mod(8)
+  }
+
+  chain
+}
+
+// The claims about sides take it on trust that the cells run from the front to the back.
+test "a winding tunnel is followed from mouth to mouth, and each faces the way that it points" (
+  seed: u32,
+) {
+  chain = winding_chain(seed)
+  [tunnel] = recognize(Map.of(chain, cell => (cell, Symbol.tunnel))) else panic("it's one shape")
+  expect tunnel.cells == chain or tunnel.cells == chain.reversed()
+  for (entrance, inward) in [(tunnel.front, tunnel.cells), (tunnel.back, tunnel.cells.reversed())] {
+    (end, inner) = (inward[0], inward[1])
+    (rows, columns) = (end.row - inner.row, end.column - inner.column)
+    expect entrance.point == Point { x: 2 * end.column + columns, y: 4 * end.row + 2 * rows }
+    expect entrance.gate == Point { x: 2 * (end.column + columns), y: 4 * (end.row + rows) }
+  }
 }
