@@ -7,10 +7,17 @@ SPEC.md is a brief, and came with no map from the club. These answers are ours, 
 - **When could a number belong to two obstacles?** When both are within two columns and one line of
   it, even if one is nearer. We'd rather ask than guess.
 - **What are "nearby" and "straight ahead"?** Within 8 m, and within 30° of the way that the dog
-  faces as it leaves an obstacle.
+  faces as it leaves an obstacle. That's measured to the middle of an entrance, so a wide bar that's
+  close can be dead ahead with one end, and not be a trap. Should any part of a bar count? And should
+  the side of a tunnel or a ramp, which never does?
+- **Which end does a number beside a tunnel's middle mean?** The one that's nearer both as the crow
+  flies and along the tunnel. If those disagree, it's reported. We could insist on a number at the
+  mouth itself.
 - **Which way does the dog turn when both ways are equally long?** Both are reported. A symmetric
   map is its own mirror image, so choosing one would break rule 4. Of three or more, the leftmost
   and the rightmost are.
+- **How large can a map be?** We set no limit, so one that's kilometres across can take minutes or
+  run out of memory. Should a map that's far larger than any ring be refused?
 
 ## Rules that must always hold
 1. My dog takes the obstacles in the order of their numbers, and enters each from the side where I
@@ -32,8 +39,8 @@ SPEC.md is a brief, and came with no map from the club. These answers are ours, 
   along the obstacle. Any other is reported, such as one that's in line with a bar, or halfway along
   a long tunnel.
 - The numbers have to run from 1, with none missing or repeated.
-- Tunnels that touch are one shape, and so are ramps. Nothing crosses, so a tunnel can't run under
-  a ramp.
+- Tunnels that touch are one shape, and so are ramps. A character of another obstacle cuts a shape
+  in two, so a tunnel can't run under a ramp, unless both are slanted and cross between characters.
 - A course is refused if another obstacle blocks a way in or out that it uses, or walls off a leg.
 - Mistakes are reported a stage at a time: characters, shapes, where the numbers are, their order,
   blocked entrances, and the first leg that's walled off. `mirror` refuses the same maps as `walk`.
