@@ -147,9 +147,6 @@ fn agrees_along(label: Label, obstacle: Obstacle, side: Side) -> Bool {
 
   prove reaches_depth(label, obstacle, side, to_way_in)
   prove reaches_depth(label, obstacle, side, cells.size - 1 - to_way_out)
-  prove every depth in 0..cells.size {
-    if reaches_depth(label, obstacle, side, depth) { to_way_in <= depth < cells.size - to_way_out }
-  }
 
   to_way_in == 0 or to_way_in < to_way_out
 }

@@ -162,10 +162,14 @@ pub proof fn every_point_counts(a: Point, b: Point, part: Int, whole: Int, cell:
   spec (across, down) = (b.x - a.x, b.y - a.y)
   spec (off_x, off_y) = (2 * cell.column * whole - x, 4 * cell.row * whole - y)
   spec off = across * (4 * cell.row - a.y) - down * (2 * cell.column - a.x)
+
+  // The point is between the line's ends, so the cell is too.
   prove min(a.x, b.x) * whole <= x <= max(a.x, b.x) * whole
   prove min(a.y, b.y) * whole <= y <= max(a.y, b.y) * whole
   prove min(a.x, b.x) - 1 <= 2 * cell.column <= max(a.x, b.x) + 1
   prove min(a.y, b.y) - 2 <= 4 * cell.row <= max(a.y, b.y) + 2
+
+  // The point is on the line, so the cell's center is no further off it than off the point.
   prove off * whole == across * off_y - down * off_x
   prove off_x.abs() <= whole and off_y.abs() <= 2 * whole
   prove (across * off_y).abs() == across.abs() * off_y.abs()

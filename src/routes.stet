@@ -89,6 +89,7 @@ fn search(
   }
 
   loop {
+    // So the route back from any node that's been reached is clear.
     invariant are_linked(nodes, start, ring.obstacles)
 
     (current, so_far) = try most_promising(nodes, goal)

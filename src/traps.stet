@@ -104,6 +104,7 @@ pub fn ahead_of(ring: Ring, obstacles: [Obstacle], way_out: Entrance, next: Visi
 
   var traps = List<Trap>()
   for at in 0..obstacles.size {
+    // The list has just the traps among the obstacles that are done.
     invariant every trap in traps { is_trap(trap.visit, obstacles, way_out, next) }
     invariant every visit: Visit {
       if visit.obstacle < at and is_trap(visit, obstacles, way_out, next) {
