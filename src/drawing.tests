@@ -104,6 +104,17 @@ fn is_before(cell: Cell, lure: [(Point, Point)]) -> Bool {
     and lure.any(((a, b)) => models.touches(a, b, cell))
 }
 
+// Returns the empty cells of a map whose lines are equally long, and those just off its edges.
+fn free_cells(text: Str) -> List<Cell> {
+  (lines, typed) = (text.lines(), sheet.read(text).characters())
+  var cells = List<Cell>()
+  for row in -1..=lines.size {
+    for column in -1..=lines[0].size { cells.push(Cell { row, column }) }
+  }
+
+  cells.filter(cell => not typed.has(cell))
+}
+
 // Each row and each column whose middle the line crosses has something in a cell that it touches.
 fn is_unbroken(a: Point, b: Point, cells: [Cell]) -> Bool {
   touched = cells.filter(cell => models.touches(a, b, cell))
@@ -150,14 +161,9 @@ test "a generated map's drawing shows the whole path and each trap, and nothing 
 
     // A trap goes unmarked only if the map's own characters leave no room on the way to it.
     warnings = marks.keys().filter(cell => marks[cell] == '!')
+    free = free_cells(text)
     for lure in lures {
-      if warnings.any(cell => is_before(cell, lure)) { continue }
-      for row in -1..=text.lines().size {
-        for column in -1..=text.lines()[0].size {
-          expect map.characters().has(Cell { row, column })
-            or not is_before(Cell { row, column }, lure)
-        }
-      }
+      expect warnings.any(cell => is_before(cell, lure)) == free.any(cell => is_before(cell, lure))
     }
   }
 }
