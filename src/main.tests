@@ -101,6 +101,233 @@ test "walk says where each trap is" with scenarios {
   })
 }
 
+fn printed(map: Str, mirror: Bool = false) -> Text { run(:walk(Walk { file: none, mirror }), map) }
+
+test "a bar whose end is dead ahead is a trap, in the mirror too" {
+  map = """
+          1
+         ---
+
+          -------
+
+
+    | 2
+    """
+  expect printed(map) == """
+    1:       1
+    2:      ---
+    3:       !
+    4:      .-------
+    5:    v.
+    6:   .
+    7: |.2
+
+    No  Obstacle  From  To next  Turns on the way
+     1  jump      N       6.2 m  right 90°
+     2  jump      E      finish
+
+    Length: 6.2 m
+    Traps:
+      after 1: the jump at line 4, column 7, 2.0 m ahead
+
+    """
+  expect printed(map, mirror: true) == """
+    1:       1
+    2:      ---
+    3:       !
+    4: -------.
+    5:         .v
+    6:           .
+    7:           2.|
+
+    No  Obstacle  From  To next  Turns on the way
+     1  jump      N       6.2 m  left 90°
+     2  jump      W      finish
+
+    Length: 6.2 m
+    Traps:
+      after 1: the jump at line 4, column 1, 2.0 m ahead
+
+    """
+}
+
+test "a short bar that's a little to one side is a trap" {
+  map = """
+          1
+         ---
+
+            ---
+
+
+    | 2
+    """
+  expect printed(map) == """
+    1:       1
+    2:      ---
+    3:       . !
+    4:      .  ---
+    5:    v.
+    6:   .
+    7: |.2
+
+    No  Obstacle  From  To next  Turns on the way
+     1  jump      N       6.2 m  right 90°
+     2  jump      E      finish
+
+    Length: 6.2 m
+    Traps:
+      after 1: the jump at line 4, column 9, 2.2 m ahead
+
+    """
+}
+
+test "the end of the next jump's wrong side is a trap" {
+  map = """
+          1
+         ---
+
+
+          ----------
+               2
+    """
+  expect printed(map) == """
+    1:       1
+    2:      ---
+    3:       .
+    4:      .!
+    5:      .----------
+    6:      .>....2
+
+    No  Obstacle  From  To next  Turns on the way
+     1  jump      N       7.9 m  right 27°, left 207°
+     2  jump      S      finish
+
+    Length: 7.9 m
+    Traps:
+      after 1: the wrong side of the next jump at line 5, column 7, 3.0 m ahead
+
+    """
+}
+
+test "a bar whose end is just within 8 m is a trap" {
+  map = """
+    1 |               |
+                      |
+                      |
+
+
+    2 |
+    """
+  expect printed(map) == """
+    1: 1 |.             !|
+    2:    .              |
+    3:   .               |
+    4:   v
+    5:  .
+    6: 2.|
+
+    No  Obstacle  From  To next  Turns on the way
+     1  jump      W       6.1 m  right 101°, left 101°
+     2  jump      W      finish
+
+    Length: 6.1 m
+    Traps:
+      after 1: the jump at line 1, column 19, 8.0 m ahead
+
+    """
+}
+
+test "a bar whose middle is hidden is a trap at the nearest character in sight" {
+  map = """
+                    |
+    1 |    ##       |
+                    |
+                    |
+                    |
+
+    2 |
+    """
+  expect printed(map) == """
+    1:                 |
+    2: 1 |.  !##       |
+    3:    .            |
+    4:   .            !|
+    5:   v             |
+    6:  .
+    7: 2.|
+
+    No  Obstacle  From  To next  Turns on the way
+     1  jump      W       6.1 m  right 101°, left 101°
+     2  jump      W      finish
+
+    Length: 6.1 m
+    Traps:
+      after 1: the ramp at line 2, column 8, 2.3 m ahead
+      after 1: the jump at line 1, column 17, 7.3 m ahead
+
+    """
+}
+
+test "the end of a slanted bar is a trap" {
+  map = """
+    1 |       /
+             /
+            /
+           /
+          /
+
+
+    2 |
+    """
+  expect printed(map) == """
+    1: 1 |.      /
+    2:    .    !/
+    3:   .     /
+    4:   .    /
+    5:   v   /
+    6:   .
+    7:  .
+    8: 2.|
+
+    No  Obstacle  From  To next  Turns on the way
+     1  jump      W       8.1 m  right 98°, left 98°
+     2  jump      W      finish
+
+    Length: 8.1 m
+    Traps:
+      after 1: the jump at line 1, column 11, 3.6 m ahead
+
+    """
+}
+
+test "a bar whose middle is a trap is measured and marked there, though its end is nearer" {
+  map = """
+    1 |         |
+                |
+                |
+
+
+    2 |
+    """
+  expect printed(map) == """
+    1: 1 |.        |
+    2:    .       !|
+    3:   .         |
+    4:   v
+    5:  .
+    6: 2.|
+
+    No  Obstacle  From  To next  Turns on the way
+     1  jump      W       6.1 m  right 101°, left 101°
+     2  jump      W      finish
+
+    Length: 6.1 m
+    Traps:
+      after 1: the jump at line 1, column 13, 5.1 m ahead
+
+    """
+}
+
 test "every command refuses a course that can't be run, in the same words" with scenarios {
   walled_off = """
     1 |   ---------
