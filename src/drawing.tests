@@ -130,7 +130,7 @@ fn is_unbroken(a: Point, b: Point, cells: [Cell]) -> Bool {
 }
 
 test "a generated map's drawing shows the whole path and each trap, and nothing else" (seed: u32) {
-  for text in [maps.tidy_map(seed).0, maps.cramped_map(seed)] {
+  for text in [maps.tidy_map(seed).0, maps.cramped_map(seed), maps.barred_map(seed)] {
     map = sheet.read(text)
     (numbered, steps) = maps.walked(text)
     var marks = cells_of(draw(map, numbered, steps), map)
@@ -143,9 +143,11 @@ test "a generated map's drawing shows the whole path and each trap, and nothing 
     for step in steps {
       leg = step.leg else continue
       for route in leg.routes { path.append(parts(route.line)) }
+      way_out = numbered.way_out(step.visit)
       for trap in leg.traps {
-        entrance = numbered.way_in(trap.visit)
-        lures.push(parts([entrance.point, entrance.gate, numbered.way_out(step.visit).gate]))
+        entrance = models.lure(numbered.obstacles, way_out, trap.visit.obstacle, trap.visit.side)
+          else panic("a trap tempts the dog")
+        lures.push(parts([entrance.point, entrance.gate, way_out.gate]))
       }
     }
 

@@ -60,24 +60,47 @@ pub fn tidy_map(seed: u32) -> (Text, List<(Cell, (Int, Int))>) {
   (canvas.text(), sides.map(((_, cell, from)) => (cell, from)))
 }
 
-// Scatters scraps over a small map, and keeps each that leaves it valid. This makes tight corners
-// and ties, and most of the maps that it tries on the way have mistakes.
-pub fn cramped_map(seed: u32) -> Text {
+// Draws up to four of one symbol, along a random walk from `start`.
+fn add_scrap(edit canvas: Canvas, edit rng: random.Rng, start: Cell) {
+  var row = start.row, column = start.column
+  symbol = "-|/\\oo#".bytes[rng.below(7)]
+  for _ in 0..=rng.below(4) {
+    canvas.rows[row][column] = symbol
+    row = (row + rng.below(3) - 1).clamp(0, 8)
+    column = (column + rng.below(3) - 1).clamp(0, 21)
+  }
+}
+
+// Draws up to nine characters of a bar. Now and then it's a short ramp, whose side is never a trap.
+fn add_bar(edit canvas: Canvas, edit rng: random.Rng, start: Cell) {
+  (symbol, rows, columns, longest) =
+    [("-", 0, 1, 9), ("|", 1, 0, 6), ("/", 1, -1, 6), ("\\", 1, 1, 6), ("#", 0, 1, 4)][rng.below(5)]
+  for at in 0..=rng.below(longest) {
+    cell = start.shifted(at * rows, at * columns)
+    if cell.row < 9 and 0 <= cell.column < 22 { canvas.rows[cell.row][cell.column] = symbol[0] }
+  }
+}
+
+// This has tight corners and ties.
+pub fn cramped_map(seed: u32) -> Text { scattered_map(seed, add_scrap) }
+
+// This has long bars, which the dog often sees only a part of.
+pub fn barred_map(seed: u32) -> Text { scattered_map(seed, add_bar) }
+
+// Scatters numbers and shapes over a small map, and keeps each that leaves it valid. Most of the
+// maps that it tries on the way have mistakes.
+fn scattered_map(seed: u32, add_shape: fn(edit Canvas, edit random.Rng, Cell)) -> Text {
   var rng = random.new(seed), canvas = Canvas(9, 22), next_number = 2
   canvas.rows[4][10] = '1'
   canvas.rows[4][11] = '|'
   for _ in 0..60 {
-    var tried = canvas, row = rng.below(9), column = rng.below(20)
+    var tried = canvas
+    (row, column) = (rng.below(9), rng.below(20))
     is_number = rng.below(2) == 0
     if is_number {
       for offset, digit in "{next_number}".bytes { tried.rows[row][column + offset] = digit }
     } else {
-      symbol = "-|/\\oo#".bytes[rng.below(7)]
-      for _ in 0..=rng.below(4) {
-        tried.rows[row][column] = symbol
-        row = (row + rng.below(3) - 1).clamp(0, 8)
-        column = (column + rng.below(3) - 1).clamp(0, 21)
-      }
+      add_shape(edit tried, edit rng, Cell { row, column })
     }
 
     (numbered, _) = walked(tried.text()) catch BadMap(_) {

@@ -1,6 +1,6 @@
 // Slow, plain versions of the geometry, which share no code with the real ones.
 import ./geometry { Cell, Point }
-import ./obstacles { Entrance, Obstacle }
+import ./obstacles { Entrance, Obstacle, Side }
 
 // A line misses a box only if it's wholly beside, above or below it, or has all four of the box's
 // corners on one side.
@@ -78,8 +78,8 @@ pub fn steering(line: [Point]) -> List<Int> {
 // Returns the swing at each place where the line bends.
 pub fn swings(line: [Point]) -> List<Int> { steering(line).filter(angle => angle != 0) }
 
-// Whether the dog would be tempted by this entrance of `obstacles[owner]`, as rule 6 has it.
-pub fn is_trap(obstacles: [Obstacle], way_out: Entrance, owner: Int, entrance: Entrance) -> Bool {
+// Whether the dog would be tempted by this entrance of `obstacles[owner]`.
+fn is_tempting(obstacles: [Obstacle], way_out: Entrance, owner: Int, entrance: Entrance) -> Bool {
   if not (0 < length([way_out.point, entrance.point]) <= 8 * meter) { return false }
   toward = bearing(way_out.point, entrance.point)
   if swing(bearing(way_out.point, way_out.gate), toward).abs() > 30 * degree { return false }
@@ -92,4 +92,22 @@ pub fn is_trap(obstacles: [Obstacle], way_out: Entrance, owner: Int, entrance: E
   }
 
   true
+}
+
+// Returns the place where this side of `obstacles[owner]` tempts the dog, as rule 6 has it.
+pub fn lure(obstacles: [Obstacle], way_out: Entrance, owner: Int, side: Side) -> Entrance? {
+  obstacle = obstacles[owner]
+  middle = if side is :front { obstacle.front } else { obstacle.back }
+  var places = List<Entrance>()
+  if obstacle.kind is :jump {
+    (across, down) = (middle.gate.x - middle.point.x, middle.gate.y - middle.point.y)
+    for cell in obstacle.cells.sorted() {
+      (x, y) = (2 * cell.column, 4 * cell.row)
+      places.push(Entrance { point: Point { x, y }, gate: Point { x: x + across, y: y + down } })
+    }
+  }
+
+  // The sort is stable, so equally near characters stay in reading order.
+  places.sort_by(place => length([way_out.point, place.point]))
+  ([middle] + places).first_where(place => is_tempting(obstacles, way_out, owner, place))
 }

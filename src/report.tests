@@ -171,9 +171,8 @@ fn plain_traps(all: [Obstacle], way_out: Entrance, next: Visit) -> List<Text> {
   var found = List<(Int, Text)>()
   for at, obstacle in all {
     for side in Side.all {
-      (entrance, _) = plain_ends(obstacle, side)
-      is_right = at == next.obstacle and side == next.side
-      if is_right or not models.is_trap(all, way_out, at, entrance) { continue }
+      if at == next.obstacle and side == next.side { continue }
+      entrance = models.lure(all, way_out, at, side) else continue
 
       // A jump is named by its first character, and anything else by the one at that end.
       cells = obstacle.cells
@@ -236,7 +235,7 @@ fn plain_report(numbered: Course, steps: [Step]) -> List<Text> {
 }
 
 test "a generated map's report is word for word the plain one" (seed: u32) {
-  for text in [maps.tidy_map(seed).0, maps.cramped_map(seed)] {
+  for text in [maps.tidy_map(seed).0, maps.cramped_map(seed), maps.barred_map(seed)] {
     (numbered, steps) = maps.walked(text)
     expect describe(numbered, steps).lines().map(line => line.words().list().join(" "))
       == plain_report(numbered, steps)

@@ -20,15 +20,34 @@ spec fn lies_ahead(way_out: Entrance, entrance: Entrance) -> Bool {
     and (entrance.gate.x - entrance.point.x) * x + (entrance.gate.y - entrance.point.y) * y < 0
 }
 
-// The visit's entrance lies ahead, nothing shuts it, and no obstacle hides it from the dog. This
+// This entrance of `obstacles[owner]` lies ahead, nothing shuts it, and no obstacle hides it.
+spec fn tempts(entrance: Entrance, owner: Int, obstacles: [Obstacle], way_out: Entrance) -> Bool {
+  lies_ahead(way_out, entrance)
+    and is_unblocked(entrance, owner, obstacles)
+    and misses_all(way_out.gate, entrance.gate, obstacles)
+}
+
+// The obstacle is a jump, and `part` would be this side's entrance if its bar were just one of its
+// characters.
+spec fn is_part(part: Entrance, obstacle: Obstacle, side: Side) -> Bool {
+  middle = if side is :front { obstacle.front } else { obstacle.back }
+  obstacle.kind is :jump
+    and part.gate.x - part.point.x == middle.gate.x - middle.point.x
+    and part.gate.y - part.point.y == middle.gate.y - middle.point.y
+    and any cell in obstacle.cells {
+      part.point.x == 2 * cell.column and part.point.y == 4 * cell.row
+    }
+}
+
+// The visit is a wrong one, and its entrance tempts the dog, or any part of its bar does. This
 // calls none of the code that looks for traps, so that a slip there can't change it too.
 pub spec fn is_trap(visit: Visit, obstacles: [Obstacle], way_out: Entrance, next: Visit) -> Bool {
   obstacle = obstacles.get(visit.obstacle) else return false
-  entrance = if visit.side is :front { obstacle.front } else { obstacle.back }
+  middle = if visit.side is :front { obstacle.front } else { obstacle.back }
   visit != next
-    and lies_ahead(way_out, entrance)
-    and is_unblocked(entrance, visit.obstacle, obstacles)
-    and misses_all(way_out.gate, entrance.gate, obstacles)
+    and (tempts(middle, visit.obstacle, obstacles, way_out) or any part: Entrance {
+      is_part(part, obstacle, visit.side) and tempts(part, visit.obstacle, obstacles, way_out)
+    })
 }
 
 // Every trap is listed, and nothing else is.

@@ -1,11 +1,13 @@
 // Checks the rules in NOTES.md on generated maps, from their text to the walk.
+import ./course { Course }
 import ./drawing
-import ./maps { cramped_map, mirrored, tidy_map, walked }
+import ./maps { barred_map, cramped_map, mirrored, tidy_map, walked }
 import ./models
 import ./report
 import ./sheet
 import ./turns { Hand, Turn }
 import ./obstacles
+import ./walk { Step }
 
 fn swapped(turn: Turn) -> Turn {
   hand: Hand = match turn.hand {
@@ -15,6 +17,24 @@ fn swapped(turn: Turn) -> Turn {
   }
 
   Turn { ..turn, hand }
+}
+
+// Returns each trap's distance, the way that it faces and its obstacle's cells, as the dog sees
+// them from its way out. With an `east` of -1, they're as it would see them in a mirror.
+fn traps_seen(
+  numbered: Course,
+  step: Step,
+  east: Int,
+) -> List<(F64, (Int, Int), List<(Int, Int)>)> {
+  dog = numbered.way_out(step.visit).point
+  leg = step.leg else return []
+  seen = leg.traps.map(trap => {
+    outward = numbered.way_in(trap.visit).outward()
+    offsets = numbered.obstacles[trap.visit.obstacle].cells.map(cell => cell.center().minus(dog))
+    (trap.meters, (east * outward.x, outward.y), offsets.map(at => (east * at.x, at.y)).sorted())
+  })
+
+  seen.sorted()
 }
 
 fn expect_mirror_image(text: Str) {
@@ -30,6 +50,7 @@ fn expect_mirror_image(text: Str) {
     expect image.leg?.meters == step.leg?.meters
     (some(leg), some(mirror_leg)) = (step.leg, image.leg) else continue
     expect mirror_leg.traps.map(trap => trap.meters) == leg.traps.map(trap => trap.meters)
+    expect traps_seen(mirror_numbered, image, east: -1) == traps_seen(numbered, step, east: 1)
     expect mirror_leg.routes.map(route => route.turns)
       == leg.routes.map(route => route.turns.map(swapped)).reversed()
   }
@@ -89,6 +110,10 @@ test "on a cramped map, the path is clear and mirroring only swaps left and righ
   expect shown.bytes.filter(byte => not " .!<>^v".has(byte))
     == text.bytes.filter(byte => not " \n".has(byte))
   expect report.describe(numbered, steps).lines()[steps.size].contains("finish")
+}
+
+test "among long bars, the mirror image has the same traps" (seed: u32) {
+  expect_mirror_image(barred_map(seed))
 }
 
 // The proofs about paths and traps start from the obstacles, so they can't see a cell that's left
