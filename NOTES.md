@@ -6,10 +6,9 @@ SPEC.md is a brief, and came with no map from the club. These answers are ours, 
   ramps, with a column of 0.5 m and a line of 1 m.
 - **When could a number belong to two obstacles?** When both are within two columns and one line of
   it, even if one is nearer. We'd rather ask than guess.
-- **What are "nearby" and "straight ahead"?** Within 8 m, and within 30° of the way that the dog
-  faces as it leaves an obstacle. That's measured to the middle of an entrance, so a wide bar that's
-  close can be dead ahead with one end, and not be a trap. Should any part of a bar count? And should
-  the side of a tunnel or a ramp, which never does?
+- **Can a bar hide its own characters?** We say yes, as it can hide its middle. Each character is
+  judged as a bar of its own, but the others still stand there. So a slanted bar that the dog sees
+  almost edge on may be no trap.
 - **Which end does a number beside a tunnel's middle mean?** The one that's nearer both as the crow
   flies and along the tunnel. If those disagree, it's reported. We could insist on a number at the
   mouth itself.
@@ -26,8 +25,9 @@ SPEC.md is a brief, and came with no map from the club. These answers are ours, 
 3. If a number could belong to two obstacles, I'm told so, and no path is drawn.
 4. Mirroring swaps every left and right turn, and keeps the order and the distances.
 5. Between two obstacles, the path never runs through an obstacle.
-6. I'm warned of every wrong entrance that's near, straight ahead and in plain sight, and the right
-   entrance is never called a trap.
+6. I'm warned, once, of every wrong entrance that's near, straight ahead and in plain sight, and of
+   every wrong side of a jump that has any such part. The right entrance is never called a trap.
+7. The mirrored course has the same traps, at the same distances.
 
 ## Other rules
 - The dog crosses a jump in the middle of its bar and at right angles. It's lined up for one cell
@@ -38,6 +38,12 @@ SPEC.md is a brief, and came with no map from the club. These answers are ours, 
   Unless it's beside that end of a tunnel or a ramp, it also has to be nearer to it when counted
   along the obstacle. Any other is reported, such as one that's in line with a bar, or halfway along
   a long tunnel.
+- A trap is within 8 m, and within 30° of the way that the dog faces as it leaves an obstacle. The
+  side of a tunnel or a ramp is never one.
+- If a bar's middle isn't a trap, each of its characters is judged as a bar of one character. The
+  nearest that passes gives the distance and gets the `!`. Of two that are equally near, it's the
+  first in reading order, so in the mirror that `!` may be at the other.
+- Traps are listed nearest first. A jump is named by its first character, whichever part is the trap.
 - The numbers have to run from 1, with none missing or repeated.
 - Tunnels that touch are one shape, and so are ramps. A character of another obstacle cuts a shape
   in two, so a tunnel can't run under a ramp, unless both are slanted and cross between characters.

@@ -78,9 +78,7 @@ fn marks(course: Course, steps: [Step], taken: Map<Cell, Char>) -> Map<Cell, Cha
 
     for trap in leg.traps {
       dog = course.way_out(step.visit).gate
-      if warning_cell(course.way_in(trap.visit), dog, taken) is some(cell) {
-        warnings.push((cell, warning))
-      }
+      if warning_cell(trap.lure, dog, taken) is some(cell) { warnings.push((cell, warning)) }
     }
   }
 

@@ -18,6 +18,11 @@ pub data Obstacle { kind: Kind, cells: List<Cell>, front: Entrance, back: Entran
 // The way that a dog faces as it leaves by this entrance.
 pub fn Entrance.outward(self) -> Point { @gate.minus(@point) }
 
+// Returns an entrance that faces the same way, in the middle of this cell.
+pub fn Entrance.moved_to(self, cell: Cell) -> Entrance {
+  Entrance { point: cell.center(), gate: cell.center().plus(@outward()) }
+}
+
 pub fn Side.opposite(self) -> Side {
   if self is :front { :back } else { :front }
 }

@@ -1,6 +1,6 @@
 // The ground between the obstacles: where a dog can run, and what it can see.
 import ./geometry { Cell, Point, any_cell_along, touches }
-import ./obstacles { Entrance, Obstacle, Side }
+import ./obstacles { Entrance, Obstacle }
 
 // An obstacle fills its cells, and `owners` has its position in the course's list for each.
 // `corners` are the only places where a shortest way round the obstacles needs to turn. The ring
@@ -64,13 +64,10 @@ pub fn Ring.is_clear(self, a: Point, b: Point) -> Bool {
   not any_cell_along(a, b, cell => @owners.has(cell))
 }
 
-// Whether a dog can stand at this side's gate, and pass from there into the obstacle.
-pub fn Ring.is_open(self, obstacles: [Obstacle], at: Size, side: Side) -> Bool {
-  proved require @obstacles == obstacles
+// Whether a dog can stand at the entrance's gate, and pass from there into the obstacle at `at`.
+pub fn Ring.is_open(self, entrance: Entrance, at: Size) -> Bool {
+  claim result == is_unblocked(entrance, at, @obstacles)
 
-  claim result == is_unblocked(obstacles[at].entrance(side), at, obstacles)
-
-  entrance = obstacles[at].entrance(side)
   @is_clear(entrance.gate, entrance.gate)
     and not any_cell_along(
       entrance.gate,

@@ -118,11 +118,11 @@ fn check_entrances(course: Course, ring: Ring) {
       == every done in 0..at { is_passable(course, course.visits[done]) }
 
     cell = course.obstacles[visit.obstacle].top_left()
-    if not ring.is_open(course.obstacles, visit.obstacle, visit.side) {
+    if not ring.is_open(course.way_in(visit), visit.obstacle) {
       problems.push(Problem { cell, mistake: :no_way_in(at + 1) })
     }
 
-    if not ring.is_open(course.obstacles, visit.obstacle, visit.side.opposite()) {
+    if not ring.is_open(course.way_out(visit), visit.obstacle) {
       problems.push(Problem { cell, mistake: :no_way_out(at + 1) })
     }
   }
