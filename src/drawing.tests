@@ -40,6 +40,13 @@ test "a trap that's seen edge on is marked, though a number is at its gate" {
   expect drawn("3#\n  #\n\n\n  1|     2|\n\n\n  4|").lines()[4] == "4:   !       .."
 }
 
+test "of two equally near characters of a bar, the first in reading order is marked" {
+  expect drawn("| 2  1\n     --\n\n     ----------").lines()[2].find('!') == "3: ".size + 5
+  expect drawn("          1  2 |\n         --\n\n ----------").lines()[2].find('!')
+    == "3: ".size + 9
+  expect drawn("2 |\n\n1 |     |\n  |     |{"\n        |".repeat(5)}").lines()[2].ends_with("!|")
+}
+
 test "each of several traps is marked" {
   expect drawn("              ####\n1 |\n          ooo\n2 |") == """
     1:              !####

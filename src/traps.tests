@@ -43,6 +43,30 @@ test "the nearest trap comes first" {
     == [:tunnel, :ramp]
 }
 
+// The dog lands from a jump in the fifth column, heading down into `ground`.
+fn traps_below(ground: Str) -> List<(obstacles.Kind, F64)> {
+  traps("    1      | 2\n   ---\n{ground}")
+}
+
+test "a bar is listed by the distance to its character, and not to its middle" {
+  expect traps_below("\n     ----------------\n\n   o\n   o")
+    == [(:jump, 4.25.sqrt()), (:tunnel, 12.5.sqrt())]
+}
+
+test "the end of a bar counts though its middle is blocked" {
+  expect traps_below("\n\n      ##\n    -----") == [(:ramp, 9.5625.sqrt()), (:jump, 4.0)]
+}
+
+test "no part of the right side is a trap, and nor is the side of a tunnel or a ramp" {
+  expect traps(" 1\n---\n\n       2\n -------") == []
+  expect traps_below("\n    {each("o", "#").repeat(7)}") == []
+}
+
+test "a slanted bar that's seen edge on hides its own characters" {
+  expect traps_below("\n\n  /") == [(:jump, 10.0.sqrt())]
+  expect traps_below("\n   /\n  /") == []
+}
+
 type Offset = Int where -40 <= it <= 40
 
 test "straight ahead is what a protractor says" (x: Offset, y: Offset) {
