@@ -49,4 +49,6 @@ expect_text out usage
 if [ -w /dev/full ]; then
   expect_exit 3 sh -c '"$PROGRAM" walk course > /dev/full'
   expect_text err 'the output is incomplete'
+  expect_exit 3 sh -c '"$PROGRAM" --help > /dev/full'
+  expect_text err 'the output is incomplete'
 fi
