@@ -85,6 +85,12 @@ fn main() -> u8 {
     if result == 0 { io.printed() == answer }
   }
 
+  // Whatever was asked for, success means that it was all written, and lost output exits with 3.
+  // Nothing ends the program before it has checked.
+  claim if result == 0 { io.with_stdout returned _ }
+  claim if io.with_stdout failed _ { result == 3 }
+  claim Exit.quit never called
+
   command = cli.read<Command>("agility") catch e { return cli.report(e) }
   input = read_input(command.file()) catch e { return report_error(2, "{e}") }
   text = input.utf8() else return report_error(2, "the map isn't UTF-8 text")

@@ -46,9 +46,25 @@ expect_text err 'no such file or folder'
 expect_exit 0 "$PROGRAM" --help
 expect_text out usage
 
+# Any command line of up to three of these words exits with 3 on a full disk if it prints anything,
+# even if the message is lost too. If it prints nothing, it exits as it always does.
+check_full_disk() {
+  usual_code=0
+  "$PROGRAM" "$@" < course > usual 2> /dev/null || usual_code=$?
+  if [ -s usual ]; then
+    expect_exit 3 sh -c '"$PROGRAM" "$@" < course > /dev/full' sh "$@"
+    expect_text err 'the output is incomplete'
+    expect_exit 3 sh -c '"$PROGRAM" "$@" < course > /dev/full 2>&1' sh "$@"
+  else
+    expect_exit "$usual_code" sh -c '"$PROGRAM" "$@" < course > /dev/full' sh "$@"
+  fi
+}
+
 if [ -w /dev/full ]; then
-  expect_exit 3 sh -c '"$PROGRAM" walk course > /dev/full'
-  expect_text err 'the output is incomplete'
-  expect_exit 3 sh -c '"$PROGRAM" --help > /dev/full'
-  expect_text err 'the output is incomplete'
+  words='walk mirror help --help -h --mirror --version course ambiguous'
+  for first in $words; do
+    for second in '' $words; do
+      for third in '' ${second:+$words}; do check_full_disk $first $second $third; done
+    done
+  done
 fi
