@@ -9,6 +9,8 @@ SPEC.md is a brief, and came with no map from the club. These answers are ours, 
 - **Can a bar hide its own characters?** We say yes, as it can hide its middle. Each character is
   judged as a bar of its own, but the others still stand there. So a slanted bar that the dog sees
   almost edge on may be no trap.
+- **Is a message on standard error "output" in rule 8?** We say no. If only a complaint is lost, the
+  exit code is still its 1 or 2, so a script can tell that the map or the command was wrong.
 - **Which end does a number beside a tunnel's middle mean?** The one that's nearer both as the crow
   flies and along the tunnel. If those disagree, it's reported. We could insist on a number at the
   mouth itself.
@@ -28,6 +30,7 @@ SPEC.md is a brief, and came with no map from the club. These answers are ours, 
 6. I'm warned, once, of every wrong entrance that's near, straight ahead and in plain sight, and of
    every wrong side of a jump that has any such part. The right entrance is never called a trap.
 7. The mirrored course has the same traps, at the same distances.
+8. Output that's lost to a full disk always gives exit code 3.
 
 ## Other rules
 - The dog crosses a jump in the middle of its bar and at right angles. It's lined up for one cell

@@ -78,6 +78,15 @@ fn report_error(exit_code: u8, message: Str) -> u8 {
   io.report(exit_code, "agility: {system.unquoted_line(message)}")
 }
 
+// Prints on standard output, and returns the exit code.
+fn print_output(output: Str) -> u8 {
+  io.with_stdout(print => print(output)) catch e {
+    return report_error(3, "the output is incomplete: {e.text()}")
+  }
+
+  0
+}
+
 fn main() -> u8 {
   // A map that's refused prints no path, nor anything else but its mistakes.
   claim if run failed _ { result == 1 and io.printed() == "" }
@@ -91,7 +100,11 @@ fn main() -> u8 {
   claim if io.with_stdout failed _ { result == 3 }
   claim Exit.quit never called
 
-  command = cli.read<Command>("agility") catch e { return cli.report(e) }
+  command = cli.read<Command>("agility", prints_help: false) catch e {
+    if e.reason is not :help { return cli.report(e) }
+    return print_output(e.help.map(line => "{line.unquoted()}\n").join(""))
+  }
+
   input = read_input(command.file()) catch e { return report_error(2, "{e}") }
   text = input.utf8() else return report_error(2, "the map isn't UTF-8 text")
   output = run(command, text) catch BadMap(bad) {
@@ -99,9 +112,5 @@ fn main() -> u8 {
     return 1
   }
 
-  io.with_stdout(print => print(output)) catch e {
-    return report_error(3, "the output is incomplete: {e.text()}")
-  }
-
-  0
+  print_output(output)
 }

@@ -400,6 +400,30 @@ test "a wrong command exits with 2" with scenarios {
   })
 }
 
+test "help is printed for the whole tool, or for one command" with scenarios {
+  with_tool(() => {
+    expect run_command(each("--help", "-h", "help")) == CommandResult {
+      stdout: """
+        usage: agility COMMAND
+        Walks a dog agility course that's drawn as a text map.
+          walk [FILE]    print the dog's path, turns and traps
+          mirror [FILE]  print the map with left and right swapped
+          -h, --help
+
+        """,
+    }
+
+    expect run_command(each("mirror --help", "help mirror")) == CommandResult {
+      stdout: """
+        usage: agility mirror [FILE]
+        print the map with left and right swapped
+          -h, --help
+
+        """,
+    }
+  })
+}
+
 const sample: [u8] = embed "../examples/tisdag.txt"
 const readme: [u8] = embed "../README.md"
 
