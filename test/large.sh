@@ -21,6 +21,11 @@ awk 'BEGIN { printf "1 "; for (n = 0; n < 200000; n++) printf "o"; print "" }' >
 "$PROGRAM" walk tunnel > out
 grep -q '^Length: 100000.0 m$' out
 
+# Only the first few characters of this bar are in reach.
+awk 'BEGIN { printf " 1\n---\n\n "; for (n = 0; n < 200000; n++) printf "-"; print "\n\n\n| 2" }' > bar
+"$PROGRAM" walk bar > out
+grep -q '^  after 1: the jump at line 4, column 2, 2.0 m ahead$' out
+
 # Mirroring draws no path, so the empty ground between two far corners costs nothing.
 awk 'BEGIN { print "1 |"; for (n = 0; n < 100000; n++) print ""; for (n = 0; n < 100000; n++) printf " "; print "2 |" }' > sparse
 "$PROGRAM" mirror sparse > out
