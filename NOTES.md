@@ -1,24 +1,12 @@
 # Notes
 
 ## Open questions about the spec
-SPEC.md is a brief, and came with no map from the club. These answers are ours, so please check them.
-- **What do the club's maps look like?** We chose `- | / \` for jumps, `o` for tunnels and `#` for
-  ramps, with a column of 0.5 m and a line of 1 m.
-- **When could a number belong to two obstacles?** When both are within two columns and one line of
-  it, even if one is nearer. We'd rather ask than guess.
+These answers are ours, so please check them.
 - **Can a bar hide its own characters?** We say yes, as it can hide its middle. Each character is
   judged as a bar of its own, but the others still stand there. So a slanted bar that the dog sees
   almost edge on may be no trap.
 - **Is a message on standard error "output" in rule 8?** We say no. If only a complaint is lost, the
   exit code is still its 1 or 2, so a script can tell that the map or the command was wrong.
-- **Which end does a number beside a tunnel's middle mean?** The one that's nearer both as the crow
-  flies and along the tunnel. If those disagree, it's reported. We could insist on a number at the
-  mouth itself.
-- **Which way does the dog turn when both ways are equally long?** Both are reported. A symmetric
-  map is its own mirror image, so choosing one would break rule 4. Of three or more, the leftmost
-  and the rightmost are.
-- **How large can a map be?** We set no limit, so one that's kilometres across can take minutes or
-  run out of memory. Should a map that's far larger than any ring be refused?
 
 ## Rules that must always hold
 1. My dog takes the obstacles in the order of their numbers, and enters each from the side where I
@@ -33,6 +21,9 @@ SPEC.md is a brief, and came with no map from the club. These answers are ours, 
 8. Output that's lost to a full disk always gives exit code 3.
 
 ## Other rules
+- Jumps are `- | / \`, tunnels are `o` and ramps are `#`. A column is 0.5 m and a line is 1 m.
+- A number that's within two columns and one line of two obstacles is reported, even if one is
+  nearer.
 - The dog crosses a jump in the middle of its bar and at right angles. It's lined up for one cell
   before and after every obstacle, and doesn't slice.
 - An obstacle fills its characters' cells, and a route that goes round it turns in the middle of the
@@ -40,21 +31,21 @@ SPEC.md is a brief, and came with no map from the club. These answers are ours, 
 - A number shows a side only if its first and last characters are both nearer to the same entrance.
   Unless it's beside that end of a tunnel or a ramp, it also has to be nearer to it when counted
   along the obstacle. Any other is reported, such as one that's in line with a bar, or halfway along
-  a long tunnel.
+  a long tunnel. A tunnel's number doesn't have to be at the mouth.
 - A trap is within 8 m, and within 30° of the way that the dog faces as it leaves an obstacle. The
   side of a tunnel or a ramp is never one.
 - If a bar's middle isn't a trap, each of its characters is judged as a bar of one character. The
   nearest that passes gives the distance and gets the `!`. Of two that are equally near, it's the
   first in reading order, so in the mirror that `!` may be at the other.
-- Traps are listed nearest first. A jump is named by its first character, whichever part is the trap.
+- Traps are listed nearest first. A jump is named by its first character, whichever part tempts.
 - The numbers have to run from 1, with none missing or repeated.
 - Tunnels that touch are one shape, and so are ramps. A character of another obstacle cuts a shape
   in two, so a tunnel can't run under a ramp, unless both are slanted and cross between characters.
 - A course is refused if another obstacle blocks a way in or out that it uses, or walls off a leg.
 - Mistakes are reported a stage at a time: characters, shapes, where the numbers are, their order,
   blocked entrances, and the first leg that's walled off. `mirror` refuses the same maps as `walk`.
-- Two ways are equally long if they differ by no more than a nanometre. If both have the same turns,
-  those are printed once.
+- Equally short ways are printed with `OR`: the leftmost and the rightmost. Two ways are equal if
+  they differ by no more than a nanometre. If both have the same turns, those are printed once.
 - Bends to the same side add up to one turn. A tunnel shows only what all its bends add up to.
   Turning straight back, as between the visits in `1 | 2`, is called `about`.
 - The length runs from the first obstacle's entrance to the last one's exit. It's rounded once, so
@@ -64,3 +55,4 @@ SPEC.md is a brief, and came with no map from the club. These answers are ours, 
 - A note may be indented. Its line counts as empty ground. When it's printed, its tabs, page breaks
   and carriage returns become spaces, and other control characters are replaced. Outside a note, a
   tab is refused, and a no-break space is a space.
+- There's no limit on a map's size. README.md says what a huge one costs.
