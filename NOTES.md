@@ -2,11 +2,11 @@
 
 ## Open questions about the spec
 These answers are ours, so please check them.
-- **Can a bar hide its own characters?** We say yes, as it can hide its middle. Each character is
-  judged as a bar of its own, but the others still stand there. So a slanted bar that the dog sees
-  almost edge on may be no trap.
-- **Is a message on standard error "output" in rule 8?** We say no. If only a complaint is lost, the
-  exit code is still its 1 or 2, so a script can tell that the map or the command was wrong.
+- **Is a tyre's or a wall's letter refused if it's the very middle of one bar, and off the middle of
+  another that crosses it?** We say no, since it's the very middle of exactly one. It cuts the other
+  bar into two jumps, as any obstacle does.
+- **Are two mouths of the same piece of tunnel joined under a ramp?** We say yes, so a tunnel that
+  loops round the end of a ramp and meets itself under it is refused as a closed ring.
 
 ## Rules that must always hold
 1. My dog takes the obstacles in the order of their numbers, and enters each from the side where I
@@ -16,12 +16,24 @@ These answers are ours, so please check them.
 4. Mirroring swaps every left and right turn, and keeps the order and the distances.
 5. Between two obstacles, the path never runs through an obstacle.
 6. I'm warned, once, of every wrong entrance that's near, straight ahead and in plain sight, and of
-   every wrong side of a jump that has any such part. The right entrance is never called a trap.
+   every wrong side of a jump or a wall that has any such part. Of a tyre, only the `@` counts. The
+   right entrance is never called a trap, and nor is a seesaw's far end.
 7. The mirrored course has the same traps, at the same distances.
-8. Output that's lost to a full disk always gives exit code 3.
+8. Output that's lost to a full disk always gives exit code 3. A message on standard error isn't
+   output, so if only a complaint is lost, the exit code is still its 1 or 2.
+9. My dog is never sent onto a seesaw or a long jump from the wrong end, in the map or in its
+   mirror.
+10. Where a tunnel runs under a ramp, my dog leaves each by that obstacle's own other end, and the
+    crossing is never an entrance or a trap.
 
 ## Other rules
 - Jumps are `- | / \`, tunnels are `o` and ramps are `#`. A column is 0.5 m and a line is 1 m.
+- A weave (`xxx`), a seesaw (`S==`) and a long jump (`L==`) follow a ramp's rules for numbers, path,
+  length and traps. The last two are entered only at their letter, and a number that shows the other
+  end is reported with the other misplaced numbers. Either end of a long jump can be a trap.
+- Any `=`, `S` and `L` that touch are one shape, which needs just one letter, at an end.
+- A tyre (`-@-`) and a wall (`-W-`) follow a jump's rules. The letter has to be the very middle of
+  exactly one bar, with that bar's symbol on both sides of it. So no bar has two letters.
 - A number that's within two columns and one line of two obstacles is reported, even if one is
   nearer.
 - The dog crosses a jump in the middle of its bar and at right angles. It's lined up for one cell
@@ -37,10 +49,17 @@ These answers are ours, so please check them.
 - If a bar's middle isn't a trap, each of its characters is judged as a bar of one character. The
   nearest that passes gives the distance and gets the `!`. Of two that are equally near, it's the
   first in reading order, so in the mirror that `!` may be at the other.
+- A bar can hide its own characters, so a slanted one that's seen almost edge on may be no trap.
 - Traps are listed nearest first. A jump is named by its first character, whichever part tempts.
 - The numbers have to run from 1, with none missing or repeated.
-- Tunnels that touch are one shape, and so are ramps. A character of another obstacle cuts a shape
-  in two, so a tunnel can't run under a ramp, unless both are slanted and cross between characters.
+- Tunnels that touch are one shape, and so are ramps, and weaves. Except at a crossing, a character
+  of another obstacle cuts a shape in two. Two slanted shapes can also cross between characters.
+- A crossing is `o#o` in a straight line, where the `#` is neither end of its ramp, and each `o` is
+  alone or is a mouth that faces a character of that ramp next to it. The ramp has to be straight.
+- A crossing's `#` is the ramp's, so a number beside it is beside the ramp. But it counts in the
+  tunnel's length, and when a number's place is counted along the tunnel.
+- A character that's in two crossings is refused as a fork. So a tunnel needs two `o` between two
+  ramps, and two tunnels that pass under side by side need two characters' room between them.
 - A course is refused if another obstacle blocks a way in or out that it uses, or walls off a leg.
 - Mistakes are reported a stage at a time: characters, shapes, where the numbers are, their order,
   blocked entrances, and the first leg that's walled off. `mirror` refuses the same maps as `walk`.
