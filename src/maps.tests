@@ -18,6 +18,7 @@ table Shape | picture: Str                    | from_a: (Int, Int) | from_b: (In
   hook      | "a ooo\n     o\n     o\n     b" | (-1, 0)            | (0, 1)
   ramp      | "a #### b"                      | (-1, 0)            | (1, 0)
   slanted   | "a #\n   #\n    # b"            | (-1, -1)           | (1, 1)
+  weave     | "a xxxx b"                      | (-1, 0)            | (1, 0)
 }
 
 type Canvas { rows: List<List<u8>> }

@@ -1,9 +1,9 @@
-// Recognizes the jumps, tunnels and ramps among a sheet's symbols.
+// Recognizes the obstacles among a sheet's symbols.
 import ./geometry { Cell, Point, midpoint }
 import ./problems { Problem, fail_if_any }
 import ./sheet { Symbol }
 
-pub type Kind = jump | tunnel | ramp
+pub type Kind = jump | tunnel | ramp | weave
 
 // One of the two ways in or out: a face of a jump, a mouth of a tunnel or an end of a ramp.
 // `point` is where the obstacle begins. `gate` is just outside it, where the dog lines up.
@@ -82,7 +82,7 @@ fn links(symbols: Map<Cell, Symbol>, cell: Cell) -> List<Cell> {
     :upright_bar => [cell.shifted(-1, 0), cell.shifted(1, 0)]
     :rising_bar => [cell.shifted(-1, 1), cell.shifted(1, -1)]
     :falling_bar => [cell.shifted(-1, -1), cell.shifted(1, 1)]
-    :tunnel | :ramp => chain_neighbors(symbols, cell)
+    :tunnel | :ramp | :weave => chain_neighbors(symbols, cell)
   }
 
   neighbors.filter(neighbor => symbols.get(neighbor) == symbol)
@@ -118,13 +118,13 @@ fn connected_cells(symbols: Map<Cell, Symbol>, start: Cell) -> List<Cell> {
 }
 
 // Puts the cells of one shape in order, from one of its ends to the other.
-fn follow(symbols: Map<Cell, Symbol>, cells: [Cell]) -> List<Cell> {
+fn follow(symbols: Map<Cell, Symbol>, cells: [Cell], name: Text?) -> List<Cell> {
   if cells.first_where(cell => links(symbols, cell).size > 2) is some(fork) {
-    fail Problem { cell: fork, mistake: :fork }
+    fail Problem { cell: fork, mistake: :fork(name) }
   }
 
   end = cells.first_where(cell => links(symbols, cell).size < 2)
-    else fail Problem { cell: cells[0], mistake: :ring }
+    else fail Problem { cell: cells[0], mistake: :ring(name) }
   var chain: List<Cell> = [end], previous = end, current = end
   while links(symbols, current).filter(cell => cell != previous) is [next] {
     chain.push(next)
@@ -135,18 +135,22 @@ fn follow(symbols: Map<Cell, Symbol>, cells: [Cell]) -> List<Cell> {
   chain
 }
 
+// Returns what a mistake in this shape calls it.
+fn name_of(symbols: Map<Cell, Symbol>, shape: [Cell]) -> Text? {
+  if symbols[shape[0]] is :weave { "weave" } else { none }
+}
+
 fn obstacle_of(symbols: Map<Cell, Symbol>, shape: [Cell]) -> Obstacle {
-  cells = follow(symbols, shape)
+  name = name_of(symbols, shape)
+  cells = follow(symbols, shape, name)
   match symbols[cells[0]] {
     :level_bar => jump(cells, across: Point { x: 0, y: 4 })
     :upright_bar => jump(cells, across: Point { x: 2, y: 0 })
     :rising_bar => jump(cells, across: Point { x: 2, y: 1 })
     :falling_bar => jump(cells, across: Point { x: 2, y: -1 })
-    :tunnel => chain_obstacle(:tunnel, cells)
-    :ramp => {
-      if first_bend(cells) is some(bend) { fail Problem { cell: bend, mistake: :bent_ramp } }
-      chain_obstacle(:ramp, cells)
-    }
+    :tunnel => chain_obstacle(:tunnel, cells, name)
+    :ramp => chain_obstacle(:ramp, cells, name)
+    :weave => chain_obstacle(:weave, cells, name)
     :ground => panic("ground isn't a shape")
   }
 }
@@ -162,8 +166,12 @@ fn jump(cells: [Cell], across: Point) -> Obstacle {
   }
 }
 
-fn chain_obstacle(kind: Kind, cells: [Cell]) -> Obstacle {
-  if cells.size < 2 { fail Problem { cell: cells[0], mistake: :too_short } }
+fn chain_obstacle(kind: Kind, cells: [Cell], name: Text?) -> Obstacle {
+  if cells.size < 2 { fail Problem { cell: cells[0], mistake: :too_short(name) } }
+  if kind is not :tunnel and first_bend(cells) is some(bend) {
+    fail Problem { cell: bend, mistake: :bent(name) }
+  }
+
   Obstacle {
     kind,
     cells,

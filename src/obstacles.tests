@@ -53,6 +53,21 @@ test "every shape that has no two clear ends is reported" {
   ]
 }
 
+test "a weave is straight in any direction, and may touch a ramp" {
+  expect shapes(each("xxx", "x\nx", "x\n x\n  x", " x\nx")).map(obstacle => obstacle.kind)
+    == [:weave]
+  expect shapes("##xx").map(obstacle => obstacle.kind) == [:ramp, :weave]
+}
+
+test "a weave that isn't a straight line is reported as a weave" {
+  expect messages("xxx   x   xx   xx\n x          x  xx") == [
+    "line 1, column 2: a weave forks here; draw it one character thick",
+    "line 1, column 7: a weave needs two characters, to show which way it runs",
+    "line 1, column 12: a weave bends here, but has to be straight",
+    "line 1, column 16: this weave is a closed ring, with no way in",
+  ]
+}
+
 // Wanders from the middle of a map, and stops before it would touch anything but its last two
 // cells.
 fn winding_chain(seed: u32) -> List<Cell> {

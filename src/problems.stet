@@ -1,13 +1,15 @@
 // The mistakes that a map can have, and how each is explained to its author.
 import ./geometry { Cell }
 
+// `kind` names the obstacle that a chain of characters was meant to be. Tunnels and ramps have
+// none, since they share their messages.
 pub type Mistake =
   | unknown_character(Char)
   | bad_number(Text)
-  | fork
-  | ring
-  | too_short
-  | bent_ramp
+  | fork(kind: Text?)
+  | ring(kind: Text?)
+  | too_short(kind: Text?)
+  | bent(kind: Text?)
   | stray(label: Text)
   | ambiguous(label: Text, obstacles: List<Text>)
   | unclear_side(label: Text, obstacle: Text)
@@ -49,10 +51,12 @@ fn explain(mistake: Mistake) -> Text {
       "'{character}' (U+{Int(character).hex(4).upper_ascii()}) isn't a map symbol; a note's line begins with ;"
     }
     :bad_number(text) => "'{text}' isn't an obstacle's number, such as 3, or a list, such as 3,7"
-    :fork => "a tunnel or a ramp forks here; draw it one character thick"
-    :ring => "this shape is a closed ring, with no way in"
-    :too_short => "a tunnel or a ramp needs two characters, to show which way it runs"
-    :bent_ramp => "a ramp bends here, but has to be straight"
+    :fork(kind) => "a {kind else "tunnel or a ramp"} forks here; draw it one character thick"
+    :ring(kind) => "this {kind else "shape"} is a closed ring, with no way in"
+    :too_short(kind) => {
+      "a {kind else "tunnel or a ramp"} needs two characters, to show which way it runs"
+    }
+    :bent(kind) => "a {kind else "ramp"} bends here, but has to be straight"
     :stray(label) => "{label} isn't beside an obstacle"
     :ambiguous(label, obstacles) => "{label} could belong to {obstacles.join(" or ")}"
     :unclear_side(label, obstacle) => "{label} doesn't show which side of {obstacle} to enter from"

@@ -25,6 +25,11 @@ test "From is the side where the number is typed" {
   expect first_row(text) == "1 jump {from} finish"
 }
 
+test "a weave is listed with its length, from either end" {
+  expect first_row("1 xxxxxxxxxxxx") == "1 weave 6.0 m W finish"
+  expect first_row("xxxxxxxxxxxx 1") == "1 weave 6.0 m E finish"
+}
+
 test "an obstacle that's used twice has a From for each visit" {
   expect described(" 1\n---\n 2") == """
     No  Obstacle  From  To next  Turns on the way

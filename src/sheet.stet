@@ -11,6 +11,7 @@ pub table Symbol | character: Char {
   falling_bar    | '\\'
   tunnel         | 'o'
   ramp           | '#'
+  weave          | 'x'
 }
 
 pub type Number = Int where it >= 1
@@ -133,7 +134,7 @@ fn Symbol.mirrored(self) -> Symbol {
   match self {
     :rising_bar => :falling_bar
     :falling_bar => :rising_bar
-    :ground | :level_bar | :upright_bar | :tunnel | :ramp => self
+    :ground | :level_bar | :upright_bar | :tunnel | :ramp | :weave => self
   }
 }
 

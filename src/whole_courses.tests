@@ -127,6 +127,7 @@ test "every symbol on a map is in just one obstacle, of its own kind" (seed: u32
           '-' | '|' | '/' | '\\' => typed.push((row, column, "jump"))
           'o' => typed.push((row, column, "tunnel"))
           '#' => typed.push((row, column, "ramp"))
+          'x' => typed.push((row, column, "weave"))
           else => {}
         }
       }
