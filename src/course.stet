@@ -77,9 +77,16 @@ spec fn is_typed_along(label: Label, obstacle: Obstacle, side: Side) -> Bool {
   }
 }
 
-// The label is beside the visit's obstacle and no other, and on the visit's side of it.
+// A seesaw or a long jump is entered only at its front, which is where its letter is.
+spec fn is_way_in(obstacle: Obstacle, side: Side) -> Bool {
+  side is :front or obstacle.kind is not :seesaw | :long_jump
+}
+
+// The label is beside the visit's obstacle and no other, and on the visit's side of it, which is a
+// way in.
 spec fn shows(label: Label, obstacles: [Obstacle], visit: Visit) -> Bool {
   visit.obstacle < obstacles.size
+    and is_way_in(obstacles[visit.obstacle], visit.side)
     and is_typed_at(label, obstacles[visit.obstacle], visit.side)
     and is_typed_along(label, obstacles[visit.obstacle], visit.side)
     and every at in 0..obstacles.size {
@@ -190,6 +197,10 @@ fn visit_of(label: Label, obstacles: [Obstacle]) -> Visit {
   if nearer_side(cell, obstacle) is some(side)
       and nearer_side(last_cell, obstacle) == side
       and agrees_along(label, obstacle, side) {
+    if obstacle.kind.is_one_way and side is :back {
+      fail Problem { cell, mistake: :wrong_end(label.text, obstacle.description()) }
+    }
+
     return Visit { obstacle: first, side }
   }
 

@@ -80,6 +80,21 @@ test "a number that's short of halfway along a ramp is clear" {
   expect entries("     1\n##########") == [(0, 20, 4)]
 }
 
+test "a seesaw or a long jump is entered at its letter" {
+  letter = each("S", "L")
+  expect entries("1 {letter}===") == [(0, 2, 0)]
+  expect entries("==={letter} 1,2") == [(0, 8, 0), (0, 8, 0)]
+}
+
+test "a number at the wrong end is reported with the other misplaced numbers" {
+  expect messages("1 S=== 2     3     4,5 ==L\n\n\n  6\nS====") == [
+    "line 1, column 8: 2 is at the wrong end of the seesaw at line 1, column 3",
+    "line 1, column 14: 3 isn't beside an obstacle",
+    "line 1, column 20: 4,5 is at the wrong end of the long jump at line 1, column 24",
+    "line 4, column 3: 6 doesn't show which side of the seesaw at line 5, column 1 to enter from",
+  ]
+}
+
 test "the numbers count up from 1, with none left out or repeated" {
   expect messages("|") == ["the map has no numbers"]
   expect messages("1 | 1") == ["line 1, column 5: 1 is already at line 1, column 1"]

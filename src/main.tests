@@ -328,6 +328,51 @@ test "a bar whose middle is a trap is measured and marked there, though its end 
     """
 }
 
+test "a long jump's far end is a trap, and a seesaw's isn't" {
+  map = """
+    1 |       =======S
+
+
+        2
+       ---
+
+        =
+        L
+
+                3 |
+    """
+  expect printed(map) == """
+     1: 1 |.      =======S
+     2:    v
+     3:     .
+     4:     2
+     5:    ---
+     6:     !.
+     7:     = ..
+     8:     L   >.
+     9:           ..
+    10:             3.|
+
+    No  Obstacle  From  To next  Turns on the way
+     1  jump      W       4.5 m  right 90°
+     2  jump      N       7.5 m  left 90°
+     3  jump      W      finish
+
+    Length: 12.1 m
+    Traps:
+      after 2: the long jump at line 7, column 5, 1.5 m ahead
+
+    """
+}
+
+test "every command refuses a number at the wrong end of a seesaw" with scenarios {
+  stderr = "agility: line 1, column 22: 2 is at the wrong end of the seesaw at line 1, column 13\n"
+  with_tool(() => {
+    expect run_command(each("walk", "walk --mirror", "mirror"), input: "1 |         S======= 2\n")
+      == CommandResult { exit_code: 1, stderr }
+  })
+}
+
 test "every command refuses a course that can't be run, in the same words" with scenarios {
   walled_off = """
     1 |   ---------

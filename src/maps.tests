@@ -7,7 +7,7 @@ import ./sheet
 import ./walk { Step }
 
 // `a` and `b` are the places for a number on each side. `from_a` and `from_b` are the directions
-// that the dog then comes from, as the signs of x and y.
+// that the dog then comes from, as the signs of x and y. A one-way obstacle has no `b`.
 table Shape | picture: Str                    | from_a: (Int, Int) | from_b: (Int, Int) {
   level     | " a\n---\n  b"                  | (0, -1)            | (0, 1)
   wide      | "a\n----\n   b"                 | (0, -1)            | (0, 1)
@@ -19,6 +19,8 @@ table Shape | picture: Str                    | from_a: (Int, Int) | from_b: (In
   ramp      | "a #### b"                      | (-1, 0)            | (1, 0)
   slanted   | "a #\n   #\n    # b"            | (-1, -1)           | (1, 1)
   weave     | "a xxxx b"                      | (-1, 0)            | (1, 0)
+  seesaw    | "a S==="                        | (-1, 0)            | (1, 0)
+  long_jump | "=\nL\na"                       | (0, 1)             | (0, -1)
 }
 
 type Canvas { rows: List<List<u8>> }
@@ -29,7 +31,7 @@ fn Canvas.new(height: Int, width: Int) -> Canvas {
 
 fn Canvas.text(self) -> Text { @rows.map(row => row.utf8_lossy()).join("\n") }
 
-// Nine shapes in a loose grid, with up to nine numbers among their 18 sides. Returns the map, and
+// Nine shapes in a loose grid, with up to nine numbers among their sides. Returns the map, and
 // for each number a cell of its obstacle and the direction that the dog should come from.
 pub fn tidy_map(seed: u32) -> (Text, List<(Cell, (Int, Int))>) {
   var rng = random.new(seed), canvas = Canvas(24, 48), sides = List<(Cell, Cell, (Int, Int))>()
@@ -49,10 +51,8 @@ pub fn tidy_map(seed: u32) -> (Text, List<(Cell, (Int, Int))>) {
       }
     }
 
-    sides.extend([
-      (places['a'], places['*'], shape.from_a),
-      (places['b'], places['*'], shape.from_b),
-    ])
+    sides.push((places['a'], places['*'], shape.from_a))
+    if places.get('b') is some(place) { sides.push((place, places['*'], shape.from_b)) }
   }
 
   rng.shuffle(edit sides)

@@ -97,6 +97,7 @@ fn is_tempting(obstacles: [Obstacle], way_out: Entrance, owner: Int, entrance: E
 // Returns the place where this side of `obstacles[owner]` tempts the dog, as rule 6 has it.
 pub fn lure(obstacles: [Obstacle], way_out: Entrance, owner: Int, side: Side) -> Entrance? {
   obstacle = obstacles[owner]
+  if obstacle.kind is :seesaw and side is :back { return none }
   middle = if side is :front { obstacle.front } else { obstacle.back }
   var places = List<Entrance>()
   if obstacle.kind is :jump {

@@ -3,7 +3,15 @@ import ./geometry { Cell, Point, midpoint }
 import ./problems { Problem, fail_if_any }
 import ./sheet { Symbol }
 
-pub type Kind = jump | tunnel | ramp | weave
+// A one-way obstacle is entered only at its letter.
+pub table Kind | title: Str  | is_one_way: Bool {
+  jump         | "jump"      | false
+  tunnel       | "tunnel"    | false
+  ramp         | "ramp"      | false
+  weave        | "weave"     | false
+  seesaw       | "seesaw"    | true
+  long_jump    | "long jump" | true
+}
 
 // One of the two ways in or out: a face of a jump, a mouth of a tunnel or an end of a ramp.
 // `point` is where the obstacle begins. `gate` is just outside it, where the dog lines up.
@@ -12,7 +20,7 @@ pub data Entrance { point: Point, gate: Point }
 pub type Side = front | back
 
 // `cells` run from one end of the shape to the other. Which side is the front means nothing, except
-// that a tunnel's or a ramp's is at its first cell.
+// that a chain's is at its first cell, and that's where a one-way obstacle has its letter.
 pub data Obstacle { kind: Kind, cells: List<Cell>, front: Entrance, back: Entrance }
 
 // The way that a dog faces as it leaves by this entrance.
@@ -52,16 +60,17 @@ pub fn Obstacle.cell_at(self, side: Side) -> Cell {
   }
 }
 
-pub fn Obstacle.description(self) -> Text { "the {@kind.name} at {@top_left().place()}" }
+pub fn Obstacle.description(self) -> Text { "the {@kind.title} at {@top_left().place()}" }
 
 // Returns the obstacles in reading order.
 pub fn recognize(symbols: Map<Cell, Symbol>) -> List<Obstacle> {
   var obstacles = List<Obstacle>(), problems = List<Problem>(), seen = Set<Cell>()
+  strokes = strokes_of(symbols)
   for start in symbols.keys().sorted() {
     if seen.has(start) or symbols[start] is :ground { continue }
-    cells = connected_cells(symbols, start)
+    cells = connected_cells(strokes, start)
     seen.extend(cells)
-    obstacle = obstacle_of(symbols, cells) catch Problem(problem) {
+    obstacle = obstacle_of(symbols, strokes, cells) catch Problem(problem) {
       problems.push(problem)
       continue
     }
@@ -73,29 +82,40 @@ pub fn recognize(symbols: Map<Cell, Symbol>) -> List<Obstacle> {
   obstacles
 }
 
+// Returns the symbols with each letter replaced by the one that it stands in for, so that a shape
+// is made of a single symbol.
+fn strokes_of(symbols: Map<Cell, Symbol>) -> Map<Cell, Symbol> {
+  var strokes = copy symbols
+  for cell, symbol in symbols {
+    if symbol is :seesaw | :long_jump { strokes[cell] = :plank }
+  }
+
+  strokes
+}
+
 // Returns the neighbors that carry on the shape at `cell`.
-fn links(symbols: Map<Cell, Symbol>, cell: Cell) -> List<Cell> {
-  symbol = symbols[cell]
+fn links(strokes: Map<Cell, Symbol>, cell: Cell) -> List<Cell> {
+  symbol = strokes[cell]
   neighbors: List<Cell> = match symbol {
     :ground => []
     :level_bar => [cell.shifted(0, -1), cell.shifted(0, 1)]
     :upright_bar => [cell.shifted(-1, 0), cell.shifted(1, 0)]
     :rising_bar => [cell.shifted(-1, 1), cell.shifted(1, -1)]
     :falling_bar => [cell.shifted(-1, -1), cell.shifted(1, 1)]
-    :tunnel | :ramp | :weave => chain_neighbors(symbols, cell)
+    :tunnel | :ramp | :weave | :plank | :seesaw | :long_jump => chain_neighbors(strokes, cell)
   }
 
-  neighbors.filter(neighbor => symbols.get(neighbor) == symbol)
+  neighbors.filter(neighbor => strokes.get(neighbor) == symbol)
 }
 
 // A chain can go on in any direction. But where it turns a square corner, the diagonal across that
 // corner isn't a second way through.
-fn chain_neighbors(symbols: Map<Cell, Symbol>, cell: Cell) -> List<Cell> {
+fn chain_neighbors(strokes: Map<Cell, Symbol>, cell: Cell) -> List<Cell> {
   var neighbors =
     [(-1, 0), (1, 0), (0, -1), (0, 1)].map(((rows, columns)) => cell.shifted(rows, columns))
   for (rows, columns) in [(-1, -1), (-1, 1), (1, -1), (1, 1)] {
     corners = [cell.shifted(rows, 0), cell.shifted(0, columns)]
-    if corners.all(corner => symbols.get(corner) != symbols[cell]) {
+    if corners.all(corner => strokes.get(corner) != strokes[cell]) {
       neighbors.push(cell.shifted(rows, columns))
     }
   }
@@ -103,10 +123,10 @@ fn chain_neighbors(symbols: Map<Cell, Symbol>, cell: Cell) -> List<Cell> {
   neighbors
 }
 
-fn connected_cells(symbols: Map<Cell, Symbol>, start: Cell) -> List<Cell> {
+fn connected_cells(strokes: Map<Cell, Symbol>, start: Cell) -> List<Cell> {
   var found = Set.of([start]), pending: List<Cell> = [start]
   while pending.pop() is some(cell) {
-    for next in links(symbols, cell) {
+    for next in links(strokes, cell) {
       if not found.has(next) {
         found.add(next)
         pending.push(next)
@@ -118,15 +138,15 @@ fn connected_cells(symbols: Map<Cell, Symbol>, start: Cell) -> List<Cell> {
 }
 
 // Puts the cells of one shape in order, from one of its ends to the other.
-fn follow(symbols: Map<Cell, Symbol>, cells: [Cell], name: Text?) -> List<Cell> {
-  if cells.first_where(cell => links(symbols, cell).size > 2) is some(fork) {
+fn follow(strokes: Map<Cell, Symbol>, cells: [Cell], name: Text?) -> List<Cell> {
+  if cells.first_where(cell => links(strokes, cell).size > 2) is some(fork) {
     fail Problem { cell: fork, mistake: :fork(name) }
   }
 
-  end = cells.first_where(cell => links(symbols, cell).size < 2)
+  end = cells.first_where(cell => links(strokes, cell).size < 2)
     else fail Problem { cell: cells[0], mistake: :ring(name) }
   var chain: List<Cell> = [end], previous = end, current = end
-  while links(symbols, current).filter(cell => cell != previous) is [next] {
+  while links(strokes, current).filter(cell => cell != previous) is [next] {
     chain.push(next)
     previous = current
     current = next
@@ -137,12 +157,22 @@ fn follow(symbols: Map<Cell, Symbol>, cells: [Cell], name: Text?) -> List<Cell> 
 
 // Returns what a mistake in this shape calls it.
 fn name_of(symbols: Map<Cell, Symbol>, shape: [Cell]) -> Text? {
-  if symbols[shape[0]] is :weave { "weave" } else { none }
+  match symbols[shape[0]] {
+    :weave => "weave"
+    :plank | :seesaw | :long_jump => plank_name(symbols, shape)
+    else => none
+  }
 }
 
-fn obstacle_of(symbols: Map<Cell, Symbol>, shape: [Cell]) -> Obstacle {
+fn plank_name(symbols: Map<Cell, Symbol>, shape: [Cell]) -> Text {
+  has_s = shape.any(cell => symbols[cell] is :seesaw)
+  has_l = shape.any(cell => symbols[cell] is :long_jump)
+  if has_s == has_l { "seesaw or long jump" } else if has_s { "seesaw" } else { "long jump" }
+}
+
+fn obstacle_of(symbols: Map<Cell, Symbol>, strokes: Map<Cell, Symbol>, shape: [Cell]) -> Obstacle {
   name = name_of(symbols, shape)
-  cells = follow(symbols, shape, name)
+  cells = follow(strokes, shape, name)
   match symbols[cells[0]] {
     :level_bar => jump(cells, across: Point { x: 0, y: 4 })
     :upright_bar => jump(cells, across: Point { x: 2, y: 0 })
@@ -151,8 +181,23 @@ fn obstacle_of(symbols: Map<Cell, Symbol>, shape: [Cell]) -> Obstacle {
     :tunnel => chain_obstacle(:tunnel, cells, name)
     :ramp => chain_obstacle(:ramp, cells, name)
     :weave => chain_obstacle(:weave, cells, name)
+    :plank | :seesaw | :long_jump => one_way_obstacle(symbols, cells)
     :ground => panic("ground isn't a shape")
   }
+}
+
+// Returns a seesaw or a long jump, with its letter at the front.
+fn one_way_obstacle(symbols: Map<Cell, Symbol>, cells: [Cell]) -> Obstacle {
+  name = plank_name(symbols, cells)
+  letter = match cells.filter(cell => symbols[cell] is not :plank) {
+    [] => fail Problem { cell: cells[0], mistake: :no_letter }
+    [only] => only
+    [_, second, ..] => fail Problem { cell: second, mistake: :second_letter(name) }
+  }
+
+  onward = if cells[0] == letter { copy cells } else { cells.reversed() }
+  if onward[0] != letter { fail Problem { cell: letter, mistake: :letter_inside(name) } }
+  chain_obstacle(if symbols[letter] is :seesaw { :seesaw } else { :long_jump }, onward, name)
 }
 
 // `across` is at right angles to the bar, and reaches from its middle into the next cell.

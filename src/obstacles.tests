@@ -68,6 +68,38 @@ test "a weave that isn't a straight line is reported as a weave" {
   ]
 }
 
+test "a seesaw or a long jump has its front at its letter, whichever way it runs" {
+  (letter, kind) = each(("S", Kind.seesaw), ("L", Kind.long_jump))
+  (picture, from_letter) = each(
+    ("?==", [(0, 0), (0, 1), (0, 2)]),
+    ("==?", [(0, 2), (0, 1), (0, 0)]),
+    ("=\n=\n?", [(2, 0), (1, 0), (0, 0)]),
+    ("?\n =\n  =", [(0, 0), (1, 1), (2, 2)]),
+    ("  =\n =\n?", [(2, 0), (1, 1), (0, 2)]),
+  )
+  expect shapes(picture.replace("?", letter)).map(obstacle => (obstacle.kind, obstacle.cells))
+    == [(kind, cells(from_letter))]
+}
+
+test "planks and letters that touch are one shape, which needs just one letter, at an end" {
+  expect messages("===   =S=   S==S   L==S   L==\n                             =L") == [
+    "line 1, column 1: a seesaw or long jump needs an S or an L, at the end where the dog enters",
+    "line 1, column 8: a seesaw needs its letter at an end, where the dog enters",
+    "line 1, column 16: a seesaw has a second letter here, but needs just one, at an end",
+    "line 1, column 23: a seesaw or long jump has a second letter here, but needs just one, at an end",
+    "line 2, column 31: a long jump has a second letter here, but needs just one, at an end",
+  ]
+}
+
+test "a seesaw or a long jump that isn't a straight line is reported by its name" {
+  expect messages("S==   L   L=   S=\n =          =  ==") == [
+    "line 1, column 2: a seesaw forks here; draw it one character thick",
+    "line 1, column 7: a long jump needs two characters, to show which way it runs",
+    "line 1, column 12: a long jump bends here, but has to be straight",
+    "line 1, column 16: this seesaw is a closed ring, with no way in",
+  ]
+}
+
 // Wanders from the middle of a map, and stops before it would touch anything but its last two
 // cells.
 fn winding_chain(seed: u32) -> List<Cell> {

@@ -10,9 +10,13 @@ pub type Mistake =
   | ring(kind: Text?)
   | too_short(kind: Text?)
   | bent(kind: Text?)
+  | no_letter
+  | second_letter(kind: Text)
+  | letter_inside(kind: Text)
   | stray(label: Text)
   | ambiguous(label: Text, obstacles: List<Text>)
   | unclear_side(label: Text, obstacle: Text)
+  | wrong_end(label: Text, obstacle: Text)
   | repeated(number: Int, earlier: Cell)
   | missing(first: Int, last: Int)
   | no_numbers
@@ -57,9 +61,13 @@ fn explain(mistake: Mistake) -> Text {
       "a {kind else "tunnel or a ramp"} needs two characters, to show which way it runs"
     }
     :bent(kind) => "a {kind else "ramp"} bends here, but has to be straight"
+    :no_letter => "a seesaw or long jump needs an S or an L, at the end where the dog enters"
+    :second_letter(kind) => "a {kind} has a second letter here, but needs just one, at an end"
+    :letter_inside(kind) => "a {kind} needs its letter at an end, where the dog enters"
     :stray(label) => "{label} isn't beside an obstacle"
     :ambiguous(label, obstacles) => "{label} could belong to {obstacles.join(" or ")}"
     :unclear_side(label, obstacle) => "{label} doesn't show which side of {obstacle} to enter from"
+    :wrong_end(label, obstacle) => "{label} is at the wrong end of {obstacle}"
     :repeated(number, earlier) => "{number} is already at {earlier.place()}"
     :missing(first, last) if first == last => "{first} is missing before this number"
     :missing(first, last) => "{first} to {last} are missing before this number"

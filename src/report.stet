@@ -42,16 +42,16 @@ fn row(course: Course, number: Int, step: Step) -> List<Text> {
     ["finish"]
   }
 
-  ["{number}", "{kind.name}{length}{curve}", compass(course.way_in(step.visit).outward())] + onward
+  ["{number}", "{kind.title}{length}{curve}", compass(course.way_in(step.visit).outward())] + onward
 }
 
 fn trap_text(course: Course, trap: Trap, next: Visit) -> Text {
   obstacle = course.obstacles[trap.visit.obstacle]
   entrance = if obstacle.kind is :jump { "side" } else { "end" }
   what = if trap.visit.obstacle == next.obstacle {
-    "the wrong {entrance} of the next {obstacle.kind.name}"
+    "the wrong {entrance} of the next {obstacle.kind.title}"
   } else {
-    "the {obstacle.kind.name}"
+    "the {obstacle.kind.title}"
   }
 
   "{what} at {obstacle.cell_at(trap.visit.side).place()}, {meters_text(trap.meters)} ahead"

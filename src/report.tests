@@ -164,12 +164,14 @@ fn plain_through(obstacle: Obstacle, side: Side) -> List<Point> {
     + [way_out.point]
 }
 
+fn plain_name(obstacle: Obstacle) -> Text { obstacle.kind.name.replace("_", " ") }
+
 fn plain_obstacle(obstacle: Obstacle, side: Side) -> Text {
   if obstacle.kind is :jump { return "jump" }
   through = plain_through(obstacle, side)
   swing = models.swings(through).sum()
   curve = plain_turn(if swing < 0 { "left" } else { "right" }, swing).map(turn => ", {turn}")
-  "{obstacle.kind.name} {plain_meters(models.length(through))}{curve else ""}"
+  "{plain_name(obstacle)} {plain_meters(models.length(through))}{curve else ""}"
 }
 
 fn plain_traps(all: [Obstacle], way_out: Entrance, next: Visit) -> List<Text> {
@@ -195,7 +197,7 @@ fn plain_traps(all: [Obstacle], way_out: Entrance, next: Visit) -> List<Text> {
         "wrong end of the next "
       }
 
-      name = "{if at == next.obstacle { wrong } else { "" }}{obstacle.kind.name}"
+      name = "{if at == next.obstacle { wrong } else { "" }}{plain_name(obstacle)}"
       gap = models.length([way_out.point, entrance.point])
       place = "line {cell.row + 1}, column {cell.column + 1}"
       found.push((gap, "the {name} at {place}, {plain_meters(gap)} ahead"))

@@ -12,6 +12,9 @@ pub table Symbol | character: Char {
   tunnel         | 'o'
   ramp           | '#'
   weave          | 'x'
+  plank          | '='
+  seesaw         | 'S'
+  long_jump      | 'L'
 }
 
 pub type Number = Int where it >= 1
@@ -134,7 +137,8 @@ fn Symbol.mirrored(self) -> Symbol {
   match self {
     :rising_bar => :falling_bar
     :falling_bar => :rising_bar
-    :ground | :level_bar | :upright_bar | :tunnel | :ramp | :weave => self
+    :ground | :level_bar | :upright_bar => self
+    :tunnel | :ramp | :weave | :plank | :seesaw | :long_jump => self
   }
 }
 

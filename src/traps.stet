@@ -47,12 +47,14 @@ spec fn is_part(part: Entrance, obstacle: Obstacle, side: Side) -> Bool {
     }
 }
 
-// The visit is a wrong one, and its entrance tempts the dog, or any part of its bar does. This
-// calls none of the code that looks for traps, so that a slip there can't change it too.
+// The visit is a wrong one, and its entrance tempts the dog, or any part of its bar does. A
+// seesaw's far end never does. This calls none of the code that looks for traps, so that a slip
+// there can't change it too.
 pub spec fn is_trap(visit: Visit, obstacles: [Obstacle], way_out: Entrance, next: Visit) -> Bool {
   obstacle = obstacles.get(visit.obstacle) else return false
   middle = if visit.side is :front { obstacle.front } else { obstacle.back }
   visit != next
+    and not (obstacle.kind is :seesaw and visit.side is :back)
     and (tempts(middle, visit.obstacle, obstacles, way_out) or any part: Entrance {
       is_part(part, obstacle, visit.side) and tempts(part, visit.obstacle, obstacles, way_out)
     })
@@ -151,6 +153,9 @@ fn find_lure(ring: Ring, obstacles: [Obstacle], way_out: Entrance, visit: Visit)
   }
 
   obstacle = obstacles[visit.obstacle]
+
+  // A seesaw's far end is up in the air.
+  if obstacle.kind is :seesaw and visit.side is :back { return none }
   middle = obstacle.entrance(visit.side)
   if is_tempting(ring, way_out, middle, visit.obstacle) { return middle }
   if obstacle.kind is not :jump { return none }

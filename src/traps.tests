@@ -38,6 +38,18 @@ test "an entrance that another obstacle shuts isn't a trap, though its gate is i
   expect traps("1 |\n      -o\n        o\n2 |") == [(:jump, 5.0.sqrt())]
 }
 
+test "either end of a weave or a long jump is a trap, but only a seesaw's letter is" {
+  expect traps("1 |     xxx\n\n2 |") == [(:weave, 2.75)]
+  expect traps("1 |     {each("L==", "==L")}\n\n2 |") == [(:long_jump, 2.75)]
+  expect traps("1 |     S==\n\n2 |") == [(:seesaw, 2.75)]
+  expect traps("1 |     ==S\n\n2 |") == []
+}
+
+test "the far end of the next long jump is a trap, and that of the next seesaw isn't" {
+  expect traps("1 |     ==L 2") == [(:long_jump, 2.75)]
+  expect traps("1 |     ==S 2") == []
+}
+
 test "the nearest trap comes first" {
   expect traps("              ####\n1 |\n          ooo\n2 |").map(trap => trap.0)
     == [:tunnel, :ramp]

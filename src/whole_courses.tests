@@ -1,12 +1,13 @@
 // Checks the rules in NOTES.md on generated maps, from their text to the walk.
 import ./course { Course }
 import ./drawing
+import ./geometry { Cell }
 import ./maps { barred_map, cramped_map, mirrored, tidy_map, walked }
 import ./models
 import ./report
 import ./sheet
 import ./turns { Hand, Turn }
-import ./obstacles
+import ./obstacles { Obstacle }
 import ./walk { Step }
 
 fn swapped(turn: Turn) -> Turn {
@@ -116,6 +117,14 @@ test "among long bars, the mirror image has the same traps" (seed: u32) {
   expect_mirror_image(barred_map(seed))
 }
 
+// Only the letter of an obstacle that has one shows its kind.
+fn part_name(obstacle: Obstacle, cell: Cell) -> Text {
+  match obstacle.kind {
+    :seesaw | :long_jump if cell != obstacle.cells[0] => "plank"
+    else => obstacle.kind.name
+  }
+}
+
 // The proofs about paths and traps start from the obstacles, so they can't see a cell that's left
 // out.
 test "every symbol on a map is in just one obstacle, of its own kind" (seed: u32) {
@@ -128,13 +137,16 @@ test "every symbol on a map is in just one obstacle, of its own kind" (seed: u32
           'o' => typed.push((row, column, "tunnel"))
           '#' => typed.push((row, column, "ramp"))
           'x' => typed.push((row, column, "weave"))
+          'S' => typed.push((row, column, "seesaw"))
+          'L' => typed.push((row, column, "long_jump"))
+          '=' => typed.push((row, column, "plank"))
           else => {}
         }
       }
     }
 
     found = walked(text).0.obstacles.flat_map(obstacle => {
-      obstacle.cells.map(cell => (cell.row, cell.column, "{obstacle.kind.name}"))
+      obstacle.cells.map(cell => (cell.row, cell.column, part_name(obstacle, cell)))
     })
 
     expect found.sorted() == typed
