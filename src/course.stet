@@ -41,11 +41,11 @@ spec fn reaches_depth(label: Label, obstacle: Obstacle, side: Side, depth: Int) 
   0 <= at < obstacle.cells.size and reaches(label, obstacle.cells[at])
 }
 
-// The dog would run through a tunnel or a ramp toward its number. That's so if the number is beside
+// The dog would run through a chain toward its number. That's so if the number is beside
 // the last cell and not the first, or beside nothing in the first half.
 spec fn is_backward(label: Label, obstacle: Obstacle, side: Side) -> Bool {
   size = obstacle.cells.size
-  obstacle.kind is not :jump
+  obstacle.kind is not :jump | :tyre | :wall
     and (reaches_depth(label, obstacle, side, size - 1)
         and not reaches_depth(label, obstacle, side, 0)
       or every depth in 0..(size + 1) / 2 { not reaches_depth(label, obstacle, side, depth) })
@@ -67,14 +67,17 @@ spec fn is_typed_at(label: Label, obstacle: Obstacle, side: Side) -> Bool {
     and squared_gap(row, right, way_in) < squared_gap(row, right, way_out)
 }
 
-// Counting along a tunnel or a ramp, the label is at the way in, or nearer to it than to the way
+// Counting along a chain, the label is at the way in, or nearer to it than to the way
 // out.
 spec fn is_typed_along(label: Label, obstacle: Obstacle, side: Side) -> Bool {
   size = obstacle.cells.size
-  obstacle.kind is :jump or reaches_depth(label, obstacle, side, 0) or any depth in 0..size {
-    reaches_depth(label, obstacle, side, depth)
-      and every later in size - 1 - depth..size { not reaches_depth(label, obstacle, side, later) }
-  }
+  obstacle.kind is :jump | :tyre | :wall
+    or reaches_depth(label, obstacle, side, 0)
+    or any depth in 0..size {
+      reaches_depth(label, obstacle, side, depth) and every later in size - 1 - depth..size {
+        not reaches_depth(label, obstacle, side, later)
+      }
+    }
 }
 
 // A seesaw or a long jump is entered only at its front, which is where its letter is.
@@ -141,7 +144,7 @@ fn is_beside(label: Label, obstacle: Obstacle) -> Bool {
 fn agrees_along(label: Label, obstacle: Obstacle, side: Side) -> Bool {
   claim result == is_typed_along(label, obstacle, side)
 
-  if obstacle.kind is :jump { return true }
+  if obstacle.kind.is_bar { return true }
   cells = obstacle.cells
   from_front = cells.find_where(cell => is_near(label, cell)) else panic("the label is beside it")
   last = cells.find_last_where(cell => is_near(label, cell)) else panic("the label is beside it")

@@ -373,6 +373,82 @@ test "every command refuses a number at the wrong end of a seesaw" with scenario
   })
 }
 
+test "the end of a wall is a trap, and the end of a tyre isn't" {
+  map = """
+          1
+         ---
+
+          ---@---
+
+
+           2
+          -W-
+
+           ---W---
+
+
+    | 3
+    """
+  expect printed(map) == """
+     1:       1
+     2:      ---
+     3:      ..
+     4:      v---@---
+     5:      .
+     6:       .
+     7:        2
+     8:       -W-
+     9:        !
+    10:      ..---W---
+    11:     v
+    12:   ..
+    13: |.3
+
+    No  Obstacle  From  To next  Turns on the way
+     1  jump      N       6.7 m  right 90°, left 117°, right 27°
+     2  wall      N       6.5 m  right 90°
+     3  jump      E      finish
+
+    Length: 13.2 m
+    Traps:
+      after 2: the wall at line 10, column 8, 2.0 m ahead
+
+    """
+}
+
+test "the mirror flips a seesaw, a tyre and a long jump" {
+  map = """
+    1 |         2 S=======
+
+                      3
+       ==L 4         -@-
+    """
+  expect printed(map, mirror: true) == """
+    1: .=======S.2...<.....| 1
+    2: .>
+    3:   ..3
+    4:    -@-     ....4.L==
+    5:     ......>
+
+    No  Obstacle         From  To next  Turns on the way
+     1  jump             E       5.8 m  straight
+     2  seesaw 4.0 m     E       4.5 m  left 153°, right 63°
+     3  tyre             N       7.3 m  left 99°, right 9°
+     4  long jump 1.5 m  W      finish
+
+    Length: 23.1 m
+    Traps: none
+
+    """
+}
+
+test "a tyre that's off the middle of its bar isn't mirrored" with scenarios {
+  stderr = "agility: line 2, column 2: a tyre's @ has to be the very middle of exactly one bar, as in -@-\n"
+  with_tool(() => {
+    expect run_command("mirror", input: " 1\n-@--\n") == CommandResult { exit_code: 1, stderr }
+  })
+}
+
 test "every command refuses a course that can't be run, in the same words" with scenarios {
   walled_off = """
     1 |   ---------

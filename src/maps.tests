@@ -21,6 +21,8 @@ table Shape | picture: Str                    | from_a: (Int, Int) | from_b: (In
   weave     | "a xxxx b"                      | (-1, 0)            | (1, 0)
   seesaw    | "a S==="                        | (-1, 0)            | (1, 0)
   long_jump | "=\nL\na"                       | (0, 1)             | (0, -1)
+  tyre      | "a\n--@--\n b"                  | (0, -1)            | (0, 1)
+  wall      | "a  /\n  W\n / b"               | (-1, -1)           | (1, 1)
 }
 
 type Canvas { rows: List<List<u8>> }

@@ -100,7 +100,7 @@ pub fn lure(obstacles: [Obstacle], way_out: Entrance, owner: Int, side: Side) ->
   if obstacle.kind is :seesaw and side is :back { return none }
   middle = if side is :front { obstacle.front } else { obstacle.back }
   var places = List<Entrance>()
-  if obstacle.kind is :jump {
+  if obstacle.kind is :jump | :wall {
     (across, down) = (middle.gate.x - middle.point.x, middle.gate.y - middle.point.y)
     for cell in obstacle.cells.sorted() {
       (x, y) = (2 * cell.column, 4 * cell.row)

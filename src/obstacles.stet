@@ -3,17 +3,20 @@ import ./geometry { Cell, Point, midpoint }
 import ./problems { Problem, fail_if_any }
 import ./sheet { Symbol }
 
-// A one-way obstacle is entered only at its letter.
-pub table Kind | title: Str  | is_one_way: Bool {
-  jump         | "jump"      | false
-  tunnel       | "tunnel"    | false
-  ramp         | "ramp"      | false
-  weave        | "weave"     | false
-  seesaw       | "seesaw"    | true
-  long_jump    | "long jump" | true
+// A bar is crossed from side to side. Anything else is a chain, which is run from end to end. A
+// one-way chain is entered only at its letter.
+pub table Kind | title: Str  | is_bar: Bool | is_one_way: Bool {
+  jump         | "jump"      | true         | false
+  tyre         | "tyre"      | true         | false
+  wall         | "wall"      | true         | false
+  tunnel       | "tunnel"    | false        | false
+  ramp         | "ramp"      | false        | false
+  weave        | "weave"     | false        | false
+  seesaw       | "seesaw"    | false        | true
+  long_jump    | "long jump" | false        | true
 }
 
-// One of the two ways in or out: a face of a jump, a mouth of a tunnel or an end of a ramp.
+// One of the two ways in or out: a face of a bar, or an end of a chain.
 // `point` is where the obstacle begins. `gate` is just outside it, where the dog lines up.
 pub data Entrance { point: Point, gate: Point }
 
@@ -41,7 +44,7 @@ pub fn Obstacle.entrance(self, side: Side) -> Entrance {
 
 // Returns the dog's line through the obstacle, when it enters from this side.
 pub fn Obstacle.line_from(self, side: Side) -> List<Point> {
-  if @kind is :jump { return [@front.point] }
+  if @kind.is_bar { return [@front.point] }
   line = [@front.point] + @cells.map(cell => cell.center()) + [@back.point]
   if side is :front { line } else { line.reversed() }
 }
@@ -51,7 +54,7 @@ pub fn Obstacle.top_left(self) -> Cell { @cells.min() else panic("an obstacle ha
 
 // The cell that a reader should look at to find this side's entrance.
 pub fn Obstacle.cell_at(self, side: Side) -> Cell {
-  if @kind is :jump {
+  if @kind.is_bar {
     @top_left()
   } else if side is :front {
     @cells[0]
@@ -83,21 +86,56 @@ pub fn recognize(symbols: Map<Cell, Symbol>) -> List<Obstacle> {
 }
 
 // Returns the symbols with each letter replaced by the one that it stands in for, so that a shape
-// is made of a single symbol.
+// is made of a single symbol. A letter that's the middle of no bar, or of several, stays as it is.
 fn strokes_of(symbols: Map<Cell, Symbol>) -> Map<Cell, Symbol> {
   var strokes = copy symbols
   for cell, symbol in symbols {
-    if symbol is :seesaw | :long_jump { strokes[cell] = :plank }
+    match symbol {
+      :seesaw | :long_jump => strokes[cell] = :plank
+      :tyre | :wall if bars_centered_on(symbols, cell) is [bar] => strokes[cell] = bar
+      else => {}
+    }
   }
 
   strokes
+}
+
+// Returns the symbol of each bar that runs equally far on both sides of the cell.
+fn bars_centered_on(symbols: Map<Cell, Symbol>, cell: Cell) -> List<Symbol> {
+  bars: List<(Symbol, Int, Int)> = [
+    (:level_bar, 0, 1),
+    (:upright_bar, 1, 0),
+    (:rising_bar, 1, -1),
+    (:falling_bar, 1, 1),
+  ]
+  bars.filter_map(((bar, rows, columns)) => {
+    arm = count_beyond(symbols, cell, bar, rows, columns)
+    if arm > 0 and arm == count_beyond(symbols, cell, bar, -rows, -columns) { bar } else { none }
+  })
+}
+
+// Counts how many times `symbol` follows the cell, in steps of `rows` and `columns`.
+fn count_beyond(
+  symbols: Map<Cell, Symbol>,
+  cell: Cell,
+  symbol: Symbol,
+  rows: Int,
+  columns: Int,
+) -> Int {
+  var count = 0, next = cell.shifted(rows, columns)
+  while symbols.get(next) == symbol {
+    count += 1
+    next = next.shifted(rows, columns)
+  }
+
+  count
 }
 
 // Returns the neighbors that carry on the shape at `cell`.
 fn links(strokes: Map<Cell, Symbol>, cell: Cell) -> List<Cell> {
   symbol = strokes[cell]
   neighbors: List<Cell> = match symbol {
-    :ground => []
+    :ground | :tyre | :wall => []
     :level_bar => [cell.shifted(0, -1), cell.shifted(0, 1)]
     :upright_bar => [cell.shifted(-1, 0), cell.shifted(1, 0)]
     :rising_bar => [cell.shifted(-1, 1), cell.shifted(1, -1)]
@@ -173,15 +211,16 @@ fn plank_name(symbols: Map<Cell, Symbol>, shape: [Cell]) -> Text {
 fn obstacle_of(symbols: Map<Cell, Symbol>, strokes: Map<Cell, Symbol>, shape: [Cell]) -> Obstacle {
   name = name_of(symbols, shape)
   cells = follow(strokes, shape, name)
-  match symbols[cells[0]] {
-    :level_bar => jump(cells, across: Point { x: 0, y: 4 })
-    :upright_bar => jump(cells, across: Point { x: 2, y: 0 })
-    :rising_bar => jump(cells, across: Point { x: 2, y: 1 })
-    :falling_bar => jump(cells, across: Point { x: 2, y: -1 })
+  match strokes[cells[0]] {
+    :level_bar => bar_obstacle(symbols, cells, across: Point { x: 0, y: 4 })
+    :upright_bar => bar_obstacle(symbols, cells, across: Point { x: 2, y: 0 })
+    :rising_bar => bar_obstacle(symbols, cells, across: Point { x: 2, y: 1 })
+    :falling_bar => bar_obstacle(symbols, cells, across: Point { x: 2, y: -1 })
     :tunnel => chain_obstacle(:tunnel, cells, name)
     :ramp => chain_obstacle(:ramp, cells, name)
     :weave => chain_obstacle(:weave, cells, name)
     :plank | :seesaw | :long_jump => one_way_obstacle(symbols, cells)
+    :tyre | :wall => fail off_middle(symbols, cells[0])
     :ground => panic("ground isn't a shape")
   }
 }
@@ -197,17 +236,39 @@ fn one_way_obstacle(symbols: Map<Cell, Symbol>, cells: [Cell]) -> Obstacle {
 
   onward = if cells[0] == letter { copy cells } else { cells.reversed() }
   if onward[0] != letter { fail Problem { cell: letter, mistake: :letter_inside(name) } }
-  chain_obstacle(if symbols[letter] is :seesaw { :seesaw } else { :long_jump }, onward, name)
+  chain_obstacle(kind_of_letter(symbols[letter]), onward, name)
 }
 
 // `across` is at right angles to the bar, and reaches from its middle into the next cell.
-fn jump(cells: [Cell], across: Point) -> Obstacle {
+fn bar_obstacle(symbols: Map<Cell, Symbol>, cells: [Cell], across: Point) -> Obstacle {
   point = midpoint(cells[0], cells[cells.size - 1])
+  var kind = Kind.jump
+  for cell in cells.filter(cell => symbols[cell] is :tyre | :wall) {
+    // In `-@-W-` each letter has one `-` on either side, but it's all one bar.
+    if cell.center() != point { fail off_middle(symbols, cell) }
+    kind = kind_of_letter(symbols[cell])
+  }
+
   Obstacle {
-    kind: :jump,
+    kind,
     cells,
     front: Entrance { point, gate: point.minus(across) },
     back: Entrance { point, gate: point.plus(across) },
+  }
+}
+
+fn off_middle(symbols: Map<Cell, Symbol>, cell: Cell) -> Problem {
+  letter = symbols[cell]
+  Problem { cell, mistake: :off_middle(kind_of_letter(letter).title, letter.character) }
+}
+
+fn kind_of_letter(letter: Symbol) -> Kind {
+  match letter {
+    :tyre => :tyre
+    :wall => :wall
+    :seesaw => :seesaw
+    :long_jump => :long_jump
+    else => panic("only these letters name a kind")
   }
 }
 

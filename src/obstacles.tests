@@ -100,6 +100,43 @@ test "a seesaw or a long jump that isn't a straight line is reported by its name
   ]
 }
 
+test "a tyre or a wall is crossed just as a jump with the same bar is" {
+  (letter, kind) = each(("@", Kind.tyre), ("W", Kind.wall))
+  (picture, bar) =
+    each(("--?--", "-"), ("|\n?\n|", "|"), ("  /\n ?\n/", "/"), ("\\\n ?\n  \\", "\\"))
+  expect shapes(picture.replace("?", letter))
+    == [Obstacle { ..shapes(picture.replace("?", bar))[0], kind }]
+}
+
+test "a letter that isn't the very middle of exactly one bar is reported" {
+  (text, place) = each(
+    ("?", "line 1, column 1"),
+    ("?--", "line 1, column 1"),
+    ("-?--", "line 1, column 2"),
+    ("--?-", "line 1, column 3"),
+    ("|?|", "line 1, column 2"),
+    ("-?|", "line 1, column 2"),
+    ("-?-?-", "line 1, column 2"),
+    ("-?-?-?-", "line 1, column 2"),
+    (" |\n-?-\n |", "line 2, column 2"),
+    ("\\ /\n ?\n/ \\", "line 2, column 2"),
+  )
+  expect messages(text.replace("?", "@"))
+    == ["{place}: a tyre's @ has to be the very middle of exactly one bar, as in -@-"]
+  expect messages(text.replace("?", "W"))
+    == ["{place}: a wall's W has to be the very middle of exactly one bar, as in -W-"]
+}
+
+test "a bar has room for only one letter" {
+  expect messages("-@-W-").size == 1
+  expect messages("-@W-").size == 2
+}
+
+test "a letter cuts a bar that it isn't the middle of" {
+  expect shapes(" |\n-@-").map(obstacle => obstacle.kind) == [:jump, :tyre]
+  expect shapes(" |\n-W--\n |").map(obstacle => obstacle.kind) == [:wall, :jump, :jump]
+}
+
 // Wanders from the middle of a map, and stops before it would touch anything but its last two
 // cells.
 fn winding_chain(seed: u32) -> List<Cell> {

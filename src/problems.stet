@@ -13,6 +13,7 @@ pub type Mistake =
   | no_letter
   | second_letter(kind: Text)
   | letter_inside(kind: Text)
+  | off_middle(kind: Text, letter: Char)
   | stray(label: Text)
   | ambiguous(label: Text, obstacles: List<Text>)
   | unclear_side(label: Text, obstacle: Text)
@@ -64,6 +65,9 @@ fn explain(mistake: Mistake) -> Text {
     :no_letter => "a seesaw or long jump needs an S or an L, at the end where the dog enters"
     :second_letter(kind) => "a {kind} has a second letter here, but needs just one, at an end"
     :letter_inside(kind) => "a {kind} needs its letter at an end, where the dog enters"
+    :off_middle(kind, letter) => {
+      "a {kind}'s {letter} has to be the very middle of exactly one bar, as in -{letter}-"
+    }
     :stray(label) => "{label} isn't beside an obstacle"
     :ambiguous(label, obstacles) => "{label} could belong to {obstacles.join(" or ")}"
     :unclear_side(label, obstacle) => "{label} doesn't show which side of {obstacle} to enter from"

@@ -34,7 +34,7 @@ fn turns_text(leg: Leg) -> Text {
 
 fn row(course: Course, number: Int, step: Step) -> List<Text> {
   kind = course.obstacles[step.visit.obstacle].kind
-  length = if kind is :jump { "" } else { " {meters_text(step.through_meters)}" }
+  length = if kind.is_bar { "" } else { " {meters_text(step.through_meters)}" }
   curve = if step.curve is some(turn) { ", {turn_text(turn)}" } else { "" }
   onward: List<Text> = if step.leg is some(leg) {
     [meters_text(leg.meters), turns_text(leg)]
@@ -47,7 +47,7 @@ fn row(course: Course, number: Int, step: Step) -> List<Text> {
 
 fn trap_text(course: Course, trap: Trap, next: Visit) -> Text {
   obstacle = course.obstacles[trap.visit.obstacle]
-  entrance = if obstacle.kind is :jump { "side" } else { "end" }
+  entrance = if obstacle.kind.is_bar { "side" } else { "end" }
   what = if trap.visit.obstacle == next.obstacle {
     "the wrong {entrance} of the next {obstacle.kind.title}"
   } else {

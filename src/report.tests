@@ -156,7 +156,7 @@ fn plain_ends(obstacle: Obstacle, side: Side) -> (Entrance, Entrance) {
 }
 
 fn plain_through(obstacle: Obstacle, side: Side) -> List<Point> {
-  if obstacle.kind is :jump { return [] }
+  if obstacle.kind is :jump | :tyre | :wall { return [] }
   (way_in, way_out) = plain_ends(obstacle, side)
   cells = if side is :front { obstacle.cells } else { obstacle.cells.reversed() }
   [way_in.point]
@@ -167,7 +167,7 @@ fn plain_through(obstacle: Obstacle, side: Side) -> List<Point> {
 fn plain_name(obstacle: Obstacle) -> Text { obstacle.kind.name.replace("_", " ") }
 
 fn plain_obstacle(obstacle: Obstacle, side: Side) -> Text {
-  if obstacle.kind is :jump { return "jump" }
+  if obstacle.kind is :jump | :tyre | :wall { return plain_name(obstacle) }
   through = plain_through(obstacle, side)
   swing = models.swings(through).sum()
   curve = plain_turn(if swing < 0 { "left" } else { "right" }, swing).map(turn => ", {turn}")
@@ -181,9 +181,9 @@ fn plain_traps(all: [Obstacle], way_out: Entrance, next: Visit) -> List<Text> {
       if at == next.obstacle and side == next.side { continue }
       entrance = models.lure(all, way_out, at, side) else continue
 
-      // A jump is named by its first character, and anything else by the one at that end.
+      // A bar is named by its first character, and anything else by the one at that end.
       cells = obstacle.cells
-      cell = if obstacle.kind is :jump {
+      cell = if obstacle.kind is :jump | :tyre | :wall {
         cells.sorted()[0]
       } else if side is :front {
         cells[0]
@@ -191,7 +191,7 @@ fn plain_traps(all: [Obstacle], way_out: Entrance, next: Visit) -> List<Text> {
         cells[cells.size - 1]
       }
 
-      wrong = if obstacle.kind is :jump {
+      wrong = if obstacle.kind is :jump | :tyre | :wall {
         "wrong side of the next "
       } else {
         "wrong end of the next "

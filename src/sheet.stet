@@ -15,6 +15,8 @@ pub table Symbol | character: Char {
   plank          | '='
   seesaw         | 'S'
   long_jump      | 'L'
+  tyre           | '@'
+  wall           | 'W'
 }
 
 pub type Number = Int where it >= 1
@@ -137,7 +139,7 @@ fn Symbol.mirrored(self) -> Symbol {
   match self {
     :rising_bar => :falling_bar
     :falling_bar => :rising_bar
-    :ground | :level_bar | :upright_bar => self
+    :ground | :level_bar | :upright_bar | :tyre | :wall => self
     :tunnel | :ramp | :weave | :plank | :seesaw | :long_jump => self
   }
 }

@@ -35,11 +35,11 @@ spec fn tempts(entrance: Entrance, owner: Int, obstacles: [Obstacle], way_out: E
     and misses_all(way_out.gate, entrance.gate, obstacles)
 }
 
-// The obstacle is a jump, and `part` would be this side's entrance if its bar were just one of its
-// characters.
+// The obstacle is a jump or a wall, and `part` would be this side's entrance if its bar were just
+// one of its characters.
 spec fn is_part(part: Entrance, obstacle: Obstacle, side: Side) -> Bool {
   middle = if side is :front { obstacle.front } else { obstacle.back }
-  obstacle.kind is :jump
+  obstacle.kind is :jump | :wall
     and part.gate.x - part.point.x == middle.gate.x - middle.point.x
     and part.gate.y - part.point.y == middle.gate.y - middle.point.y
     and any cell in obstacle.cells {
@@ -119,7 +119,7 @@ fn is_out_of_reach(obstacles: [Obstacle], way_out: Entrance, at: Size) -> Bool {
   obstacle = obstacles[at]
   not is_near(way_out, obstacle.front.point)
     and not is_near(way_out, obstacle.back.point)
-    and not (obstacle.kind is :jump and obstacle.cells.any(cell => is_near(way_out, cell.center())))
+    and not (obstacle.kind.is_bar and obstacle.cells.any(cell => is_near(way_out, cell.center())))
 }
 
 fn is_ahead(way_out: Entrance, entrance: Entrance) -> Bool {
@@ -158,7 +158,9 @@ fn find_lure(ring: Ring, obstacles: [Obstacle], way_out: Entrance, visit: Visit)
   if obstacle.kind is :seesaw and visit.side is :back { return none }
   middle = obstacle.entrance(visit.side)
   if is_tempting(ring, way_out, middle, visit.obstacle) { return middle }
-  if obstacle.kind is not :jump { return none }
+
+  // A tyre tempts the dog only at its `@`, which is the middle.
+  if obstacle.kind is not :jump | :wall { return none }
   obstacle.cells
     .filter(cell => is_tempting(ring, way_out, middle.moved_to(cell), visit.obstacle))
     .min_by(cell => (farness(way_out, cell.center()), cell))

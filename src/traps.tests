@@ -65,6 +65,12 @@ test "a bar is listed by the distance to its character, and not to its middle" {
     == [(:jump, 4.25.sqrt()), (:tunnel, 12.5.sqrt())]
 }
 
+test "any part of a wall is a trap, but only a tyre's letter is" {
+  expect traps_below("\n    ---W---") == [(:wall, 2.0)]
+  expect traps_below("\n    ---@---") == []
+  expect traps_below("\n   --@--") == [(:tyre, 4.25.sqrt())]
+}
+
 test "the end of a bar counts though its middle is blocked" {
   expect traps_below("\n\n      ##\n    -----") == [(:ramp, 9.5625.sqrt()), (:jump, 4.0)]
 }

@@ -121,6 +121,7 @@ test "among long bars, the mirror image has the same traps" (seed: u32) {
 fn part_name(obstacle: Obstacle, cell: Cell) -> Text {
   match obstacle.kind {
     :seesaw | :long_jump if cell != obstacle.cells[0] => "plank"
+    :tyre | :wall if cell.center() != obstacle.front.point => "jump"
     else => obstacle.kind.name
   }
 }
@@ -134,6 +135,8 @@ test "every symbol on a map is in just one obstacle, of its own kind" (seed: u32
       for column, byte in line.bytes {
         match byte {
           '-' | '|' | '/' | '\\' => typed.push((row, column, "jump"))
+          '@' => typed.push((row, column, "tyre"))
+          'W' => typed.push((row, column, "wall"))
           'o' => typed.push((row, column, "tunnel"))
           '#' => typed.push((row, column, "ramp"))
           'x' => typed.push((row, column, "weave"))
