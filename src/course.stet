@@ -37,14 +37,14 @@ spec fn could_belong(label: Label, obstacle: Obstacle) -> Bool {
 
 // The label is beside the cell that the dog comes to after `depth` others, entering from this side.
 spec fn reaches_depth(label: Label, obstacle: Obstacle, side: Side, depth: Int) -> Bool {
-  at = if side is :front { depth } else { obstacle.cells.size - 1 - depth }
-  0 <= at < obstacle.cells.size and reaches(label, obstacle.cells[at])
+  at = if side is :front { depth } else { obstacle.track.size - 1 - depth }
+  0 <= at < obstacle.track.size and reaches(label, obstacle.track[at])
 }
 
-// The dog would run through a chain toward its number. That's so if the number is beside
-// the last cell and not the first, or beside nothing in the first half.
+// The dog would run through a chain toward its number. That's so if the number is beside the last
+// cell and not the first, or beside nothing in the first half.
 spec fn is_backward(label: Label, obstacle: Obstacle, side: Side) -> Bool {
-  size = obstacle.cells.size
+  size = obstacle.track.size
   obstacle.kind is not :jump | :tyre | :wall
     and (reaches_depth(label, obstacle, side, size - 1)
         and not reaches_depth(label, obstacle, side, 0)
@@ -67,10 +67,9 @@ spec fn is_typed_at(label: Label, obstacle: Obstacle, side: Side) -> Bool {
     and squared_gap(row, right, way_in) < squared_gap(row, right, way_out)
 }
 
-// Counting along a chain, the label is at the way in, or nearer to it than to the way
-// out.
+// Counting along a chain, the label is at the way in, or nearer to it than to the way out.
 spec fn is_typed_along(label: Label, obstacle: Obstacle, side: Side) -> Bool {
-  size = obstacle.cells.size
+  size = obstacle.track.size
   obstacle.kind is :jump | :tyre | :wall
     or reaches_depth(label, obstacle, side, 0)
     or any depth in 0..size {
@@ -145,7 +144,7 @@ fn agrees_along(label: Label, obstacle: Obstacle, side: Side) -> Bool {
   claim result == is_typed_along(label, obstacle, side)
 
   if obstacle.kind.is_bar { return true }
-  cells = obstacle.cells
+  cells = obstacle.track
   from_front = cells.find_where(cell => is_near(label, cell)) else panic("the label is beside it")
   last = cells.find_last_where(cell => is_near(label, cell)) else panic("the label is beside it")
   from_back = cells.size - 1 - last

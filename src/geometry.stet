@@ -20,6 +20,11 @@ pub fn Cell.shifted(self, rows: Int, columns: Int) -> Cell {
   Cell { row: @row + rows, column: @column + columns }
 }
 
+// Returns the next cell on a straight line that comes here from `previous`.
+pub fn Cell.beyond(self, previous: Cell) -> Cell {
+  @shifted(@row - previous.row, @column - previous.column)
+}
+
 // A place in the ring, or the step between two, in quarter metres. y grows down the map.
 pub data Point { x: Int, y: Int }
 

@@ -449,6 +449,126 @@ test "a tyre that's off the middle of its bar isn't mirrored" with scenarios {
   })
 }
 
+test "a tunnel and the ramp over it are each run to their own other end" {
+  map = """
+              1
+              o
+              o
+      ################ 3
+              o
+               ooo           2 |
+    """
+  expect printed(map) == """
+    1:           1
+    2:           o
+    3:           o
+    4:   ################.3...
+    5:           o            .<....
+    6:            ooo......>....2.|.
+
+    No  Obstacle                From  To next  Turns on the way
+     1  tunnel 5.9 m, left 90°  N       6.8 m  straight
+     2  jump                    W       6.8 m  left 180°
+     3  ramp 8.0 m              E      finish
+
+    Length: 27.5 m
+    Traps: none
+
+    """
+}
+
+test "a tunnel can be one character on each side of a ramp" {
+  map = """
+       1
+       o
+    ######
+       o
+    """
+  expect printed(map) == """
+    1:    1
+    2:    o
+    3: ######
+    4:    o
+
+    No  Obstacle      From  To next  Turns on the way
+     1  tunnel 3.0 m  N      finish
+
+    Length: 3.0 m
+    Traps: none
+
+    """
+}
+
+test "a course can have every kind of obstacle" {
+  map = """
+    ; Klass 3, alla hinder
+
+        |             |              |
+      1 |           2 @            3 W             4 S=======
+        |             |              |
+
+
+                                                              5
+            7 ooo                                            ---
+                 o
+                  o
+          #################### 9          xxxxxxxxxxxx 6
+                  o
+                  o
+
+
+                                    8
+                                   ---
+         10
+         L
+         =                 |
+                        11 |
+                           |
+    """
+  expect printed(map) == """
+    ; Klass 3, alla hinder
+     3:     |             |              |
+     4:   1 |......>....2.@......>.....3.W.......>.....4.S=======.
+     5:     |             |              |                       .
+     6:                                                           v
+     7:                                                           .
+     8:          .......                                          5
+     9:         7.ooo   ......                                   ---
+    10:              o        <.....                             ..
+    11:               o             ......                   .<..
+    12:      .####################!9      ....xxxxxxxxxxxx.6.
+    13:      .        o            .
+    14:      .        o            .
+    15:      v        .....         .
+    16:      .             ....>....^
+    17:      .                      ....8
+    18:      .                       . ---
+    19:      10                       ...
+    20:      L
+    21:      =                 |
+    22:      ........>......11.|
+    23:                        |
+
+    No  Obstacle                 From  To next  Turns on the way
+     1  jump                     W       7.0 m  straight
+     2  tyre                     W       7.5 m  straight
+     3  wall                     W       7.8 m  straight
+     4  seesaw 4.0 m             W       5.3 m  right 90°
+     5  jump                     N       5.7 m  right 90°
+     6  weave 6.0 m              E      16.1 m  right 18°, left 198°
+     7  tunnel 7.0 m, right 90°  W      10.7 m  left 77°, right 77°
+     8  jump                     N       9.5 m  right 164°, left 74°
+     9  ramp 10.0 m              E       7.8 m  left 90°
+    10  long jump 2.0 m          N       9.5 m  left 90°
+    11  jump                     W      finish
+
+    Length: 115.9 m
+    Traps:
+      after 6: the ramp at line 12, column 26, 6.0 m ahead
+
+    """
+}
+
 test "every command refuses a course that can't be run, in the same words" with scenarios {
   walled_off = """
     1 |   ---------

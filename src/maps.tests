@@ -23,6 +23,8 @@ table Shape | picture: Str                    | from_a: (Int, Int) | from_b: (In
   long_jump | "=\nL\na"                       | (0, 1)             | (0, -1)
   tyre      | "a\n--@--\n b"                  | (0, -1)            | (0, 1)
   wall      | "a  /\n  W\n / b"               | (-1, -1)           | (1, 1)
+  under     | "  a\n  o\n#####\n  o\n  b"     | (0, -1)            | (0, 1)
+  over      | " a\n #\no#o\n #\n b"           | (0, -1)            | (0, 1)
 }
 
 type Canvas { rows: List<List<u8>> }

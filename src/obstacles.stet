@@ -24,7 +24,15 @@ pub type Side = front | back
 
 // `cells` run from one end of the shape to the other. Which side is the front means nothing, except
 // that a chain's is at its first cell, and that's where a one-way obstacle has its letter.
-pub data Obstacle { kind: Kind, cells: List<Cell>, front: Entrance, back: Entrance }
+//
+// `track` is the same cells, together with those of any ramp that a tunnel passes under on the way.
+pub data Obstacle {
+  kind: Kind,
+  cells: List<Cell>,
+  track: List<Cell>,
+  front: Entrance,
+  back: Entrance,
+}
 
 // The way that a dog faces as it leaves by this entrance.
 pub fn Entrance.outward(self) -> Point { @gate.minus(@point) }
@@ -45,7 +53,7 @@ pub fn Obstacle.entrance(self, side: Side) -> Entrance {
 // Returns the dog's line through the obstacle, when it enters from this side.
 pub fn Obstacle.line_from(self, side: Side) -> List<Point> {
   if @kind.is_bar { return [@front.point] }
-  line = [@front.point] + @cells.map(cell => cell.center()) + [@back.point]
+  line = [@front.point] + @track.map(cell => cell.center()) + [@back.point]
   if side is :front { line } else { line.reversed() }
 }
 
@@ -65,24 +73,40 @@ pub fn Obstacle.cell_at(self, side: Side) -> Cell {
 
 pub fn Obstacle.description(self) -> Text { "the {@kind.title} at {@top_left().place()}" }
 
+// A tunnel passes under a ramp's character, between two of its own.
+type Crossing { under: Cell, mouths: List<Cell> }
+
+// A sheet's symbols, and how they join up. Each crossing is listed at all three of its characters.
+type Layout {
+  symbols: Map<Cell, Symbol>,
+  strokes: Map<Cell, Symbol>,
+  crossings: Map<Cell, List<Crossing>> = Map(),
+}
+
 // Returns the obstacles in reading order.
 pub fn recognize(symbols: Map<Cell, Symbol>) -> List<Obstacle> {
-  var obstacles = List<Obstacle>(), problems = List<Problem>(), seen = Set<Cell>()
-  strokes = strokes_of(symbols)
-  for start in symbols.keys().sorted() {
-    if seen.has(start) or symbols[start] is :ground { continue }
-    cells = connected_cells(strokes, start)
+  var layout = Layout { symbols, strokes: strokes_of(symbols) }
+  var found = List<(Cell, Obstacle)>(), problems = List<Problem>(), seen = Set<Cell>()
+
+  // The tunnels come last, since they can't be followed until the ramps over them are known.
+  starts = symbols.keys().sorted()
+  tunnels = starts.filter(cell => symbols[cell] is :tunnel)
+  for start in starts.filter(cell => symbols[cell] is not :tunnel | :ground) + tunnels {
+    if seen.has(start) { continue }
+    cells = layout.connected_cells(start)
     seen.extend(cells)
-    obstacle = obstacle_of(symbols, strokes, cells) catch Problem(problem) {
+    obstacle = layout.obstacle_of(cells) catch Problem(problem) {
       problems.push(problem)
       continue
     }
 
-    obstacles.push(obstacle)
+    if obstacle.kind is :ramp { layout.add_crossings(obstacle.cells) }
+    found.push((start, obstacle))
   }
 
   fail_if_any(problems)
-  obstacles
+  found.sort_by(((start, _)) => start)
+  found.map(((_, obstacle)) => obstacle)
 }
 
 // Returns the symbols with each letter replaced by the one that it stands in for, so that a shape
@@ -161,10 +185,47 @@ fn chain_neighbors(strokes: Map<Cell, Symbol>, cell: Cell) -> List<Cell> {
   neighbors
 }
 
-fn connected_cells(strokes: Map<Cell, Symbol>, start: Cell) -> List<Cell> {
+// Joins the pieces of tunnel that pass under this ramp, anywhere but at its ends.
+fn Layout.add_crossings(edit self, ramp: [Cell]) {
+  ramp_cells = Set.of(ramp)
+  for under in ramp[1..ramp.size - 1] {
+    for (rows, columns) in [(0, 1), (1, 0), (1, -1), (1, 1)] {
+      mouths = [under.shifted(-rows, -columns), under.shifted(rows, columns)]
+      if not mouths.all(cell => leads_under(@strokes, cell, ramp_cells)) { continue }
+      for cell in [under, mouths[0], mouths[1]] {
+        @crossings.get_or_insert(cell, []).push(Crossing { under, mouths })
+      }
+    }
+  }
+}
+
+// Whether the cell is an `o` that's alone, or is a mouth that faces a character of the ramp.
+fn leads_under(strokes: Map<Cell, Symbol>, cell: Cell, ramp: Set<Cell>) -> Bool {
+  strokes.get(cell) is some(:tunnel) and match links(strokes, cell) {
+    [] => true
+    [inner] => ramp.has(cell.beyond(inner))
+    else => false
+  }
+}
+
+// Returns the cells that a shape made of `stroke` goes on to from this one. Only a tunnel goes on
+// through a cell that isn't its own.
+fn Layout.onward(self, stroke: Symbol, cell: Cell) -> List<Cell> {
+  if stroke is not :tunnel { return links(@strokes, cell) }
+  crossings = @crossings.get(cell) else return links(@strokes, cell)
+  if @strokes[cell] is :ramp {
+    crossings.flat_map(crossing => crossing.mouths)
+  } else {
+    links(@strokes, cell) + crossings.map(crossing => crossing.under)
+  }
+}
+
+// Returns the cells that a shape runs through, in reading order. The first is always its own.
+fn Layout.connected_cells(self, start: Cell) -> List<Cell> {
+  stroke = @strokes[start]
   var found = Set.of([start]), pending: List<Cell> = [start]
   while pending.pop() is some(cell) {
-    for next in links(strokes, cell) {
+    for next in @onward(stroke, cell) {
       if not found.has(next) {
         found.add(next)
         pending.push(next)
@@ -176,15 +237,17 @@ fn connected_cells(strokes: Map<Cell, Symbol>, start: Cell) -> List<Cell> {
 }
 
 // Puts the cells of one shape in order, from one of its ends to the other.
-fn follow(strokes: Map<Cell, Symbol>, cells: [Cell], name: Text?) -> List<Cell> {
-  if cells.first_where(cell => links(strokes, cell).size > 2) is some(fork) {
-    fail Problem { cell: fork, mistake: :fork(name) }
+fn Layout.follow(self, cells: [Cell], name: Text?) -> List<Cell> {
+  stroke = @strokes[cells[0]]
+  for cell in cells {
+    if @crossings.get(cell) is some([_, _, ..]) { fail Problem { cell, mistake: :two_crossings } }
+    if @onward(stroke, cell).size > 2 { fail Problem { cell, mistake: :fork(name) } }
   }
 
-  end = cells.first_where(cell => links(strokes, cell).size < 2)
+  end = cells.first_where(cell => @onward(stroke, cell).size < 2)
     else fail Problem { cell: cells[0], mistake: :ring(name) }
   var chain: List<Cell> = [end], previous = end, current = end
-  while links(strokes, current).filter(cell => cell != previous) is [next] {
+  while @onward(stroke, current).filter(cell => cell != previous) is [next] {
     chain.push(next)
     previous = current
     current = next
@@ -208,19 +271,22 @@ fn plank_name(symbols: Map<Cell, Symbol>, shape: [Cell]) -> Text {
   if has_s == has_l { "seesaw or long jump" } else if has_s { "seesaw" } else { "long jump" }
 }
 
-fn obstacle_of(symbols: Map<Cell, Symbol>, strokes: Map<Cell, Symbol>, shape: [Cell]) -> Obstacle {
-  name = name_of(symbols, shape)
-  cells = follow(strokes, shape, name)
-  match strokes[cells[0]] {
-    :level_bar => bar_obstacle(symbols, cells, across: Point { x: 0, y: 4 })
-    :upright_bar => bar_obstacle(symbols, cells, across: Point { x: 2, y: 0 })
-    :rising_bar => bar_obstacle(symbols, cells, across: Point { x: 2, y: 1 })
-    :falling_bar => bar_obstacle(symbols, cells, across: Point { x: 2, y: -1 })
-    :tunnel => chain_obstacle(:tunnel, cells, name)
+fn Layout.obstacle_of(self, shape: [Cell]) -> Obstacle {
+  name = name_of(@symbols, shape)
+  cells = @follow(shape, name)
+  match @strokes[cells[0]] {
+    :level_bar => bar_obstacle(@symbols, cells, across: Point { x: 0, y: 4 })
+    :upright_bar => bar_obstacle(@symbols, cells, across: Point { x: 2, y: 0 })
+    :rising_bar => bar_obstacle(@symbols, cells, across: Point { x: 2, y: 1 })
+    :falling_bar => bar_obstacle(@symbols, cells, across: Point { x: 2, y: -1 })
+    :tunnel => Obstacle {
+      ..chain_obstacle(:tunnel, cells, name),
+      cells: cells.filter(cell => @symbols[cell] is :tunnel),
+    }
     :ramp => chain_obstacle(:ramp, cells, name)
     :weave => chain_obstacle(:weave, cells, name)
-    :plank | :seesaw | :long_jump => one_way_obstacle(symbols, cells)
-    :tyre | :wall => fail off_middle(symbols, cells[0])
+    :plank | :seesaw | :long_jump => one_way_obstacle(@symbols, cells)
+    :tyre | :wall => fail off_middle(@symbols, cells[0])
     :ground => panic("ground isn't a shape")
   }
 }
@@ -252,6 +318,7 @@ fn bar_obstacle(symbols: Map<Cell, Symbol>, cells: [Cell], across: Point) -> Obs
   Obstacle {
     kind,
     cells,
+    track: cells,
     front: Entrance { point, gate: point.minus(across) },
     back: Entrance { point, gate: point.plus(across) },
   }
@@ -281,6 +348,7 @@ fn chain_obstacle(kind: Kind, cells: [Cell], name: Text?) -> Obstacle {
   Obstacle {
     kind,
     cells,
+    track: cells,
     front: mouth(cells[0], inner: cells[1]),
     back: mouth(cells[cells.size - 1], inner: cells[cells.size - 2]),
   }
@@ -288,7 +356,7 @@ fn chain_obstacle(kind: Kind, cells: [Cell], name: Text?) -> Obstacle {
 
 // A mouth faces the way that the chain's last two cells point.
 fn mouth(end: Cell, inner: Cell) -> Entrance {
-  outside = end.shifted(end.row - inner.row, end.column - inner.column)
+  outside = end.beyond(inner)
   Entrance { point: midpoint(end, outside), gate: outside.center() }
 }
 
