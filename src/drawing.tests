@@ -137,7 +137,12 @@ fn is_unbroken(a: Point, b: Point, cells: [Cell]) -> Bool {
 }
 
 test "a generated map's drawing shows the whole path and each trap, and nothing else" (seed: u32) {
-  for text in [maps.tidy_map(seed).0, maps.cramped_map(seed), maps.barred_map(seed)] {
+  for text in [
+    maps.tidy_map(seed).0,
+    maps.cramped_map(seed),
+    maps.barred_map(seed),
+    maps.mixed_map(seed),
+  ] {
     map = sheet.read(text)
     (numbered, steps) = maps.walked(text)
     var marks = cells_of(draw(map, numbered, steps), map)

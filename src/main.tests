@@ -610,7 +610,7 @@ fn seen_in_mirror(column: Str) -> Text {
 }
 
 test "--mirror prints the same rows and length, with left and right swapped" (seed: u32) {
-  for text in [maps.tidy_map(seed).0, maps.cramped_map(seed)] {
+  for text in [maps.tidy_map(seed).0, maps.cramped_map(seed), maps.mixed_map(seed)] {
     plain = run(:walk(Walk { file: none, mirror: false }), text)
     mirrored = run(:walk(Walk { file: none, mirror: true }), text)
     expect listing(mirrored) == listing(plain).map(row => row.map(column => seen_in_mirror(column)))

@@ -86,11 +86,37 @@ fn add_bar(edit canvas: Canvas, edit rng: random.Rng, start: Cell) {
   }
 }
 
+// Draws a straight obstacle of any kind, in any direction, or a tunnel with a ramp across it.
+fn add_any_kind(edit canvas: Canvas, edit rng: random.Rng, middle: Cell) {
+  ways = [("-", 0, 1), ("|", 1, 0), ("/", 1, -1), ("\\", 1, 1)]
+  words = ["xxx", "S=", "==S", "L==", "=L", "?@?", "??@??", "?W?", "??W??", "o#o", "oo#oo"]
+  (way, word) = (rng.below(4), words[rng.below(words.size)])
+  (bar, rows, columns) = ways[way]
+  canvas.write(word.replace("?", bar), middle, rows, columns)
+  if word.has('#') {
+    (_, ramp_rows, ramp_columns) = ways[(way + 1 + rng.below(3)) % 4]
+    canvas.write("#####", middle, ramp_rows, ramp_columns)
+  }
+}
+
+// Leaves out whatever is off the canvas.
+fn Canvas.write(edit self, word: Str, middle: Cell, rows: Int, columns: Int) {
+  for at, byte in word.bytes {
+    cell = middle.shifted((at - word.size / 2) * rows, (at - word.size / 2) * columns)
+    if 0 <= cell.row < @rows.size and 0 <= cell.column < @rows[0].size {
+      @rows[cell.row][cell.column] = byte
+    }
+  }
+}
+
 // This has tight corners and ties.
 pub fn cramped_map(seed: u32) -> Text { scattered_map(seed, add_scrap) }
 
 // This has long bars, which the dog often sees only a part of.
 pub fn barred_map(seed: u32) -> Text { scattered_map(seed, add_bar) }
+
+// This has weaves, seesaws, long jumps, tyres, walls and tunnels under ramps, close together.
+pub fn mixed_map(seed: u32) -> Text { scattered_map(seed, add_any_kind) }
 
 // Scatters numbers and shapes over a small map, and keeps each that leaves it valid. Most of the
 // maps that it tries on the way have mistakes.

@@ -242,7 +242,12 @@ fn plain_report(numbered: Course, steps: [Step]) -> List<Text> {
 }
 
 test "a generated map's report is word for word the plain one" (seed: u32) {
-  for text in [maps.tidy_map(seed).0, maps.cramped_map(seed), maps.barred_map(seed)] {
+  for text in [
+    maps.tidy_map(seed).0,
+    maps.cramped_map(seed),
+    maps.barred_map(seed),
+    maps.mixed_map(seed),
+  ] {
     (numbered, steps) = maps.walked(text)
     expect describe(numbered, steps).lines().map(line => line.words().list().join(" "))
       == plain_report(numbered, steps)

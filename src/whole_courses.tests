@@ -2,7 +2,7 @@
 import ./course { Course }
 import ./drawing
 import ./geometry { Cell }
-import ./maps { barred_map, cramped_map, mirrored, tidy_map, walked }
+import ./maps { barred_map, cramped_map, mirrored, mixed_map, tidy_map, walked }
 import ./models
 import ./report
 import ./sheet
@@ -117,6 +117,52 @@ test "among long bars, the mirror image has the same traps" (seed: u32) {
   expect_mirror_image(barred_map(seed))
 }
 
+test "with every kind of obstacle, the path is clear and mirroring only swaps left and right" (
+  seed: u32,
+) {
+  text = mixed_map(seed)
+  expect_clear_path(text)
+  expect_mirror_image(text)
+}
+
+// This goes by the characters that were typed, and not by the kind or the side that was found.
+fn expect_entered_at_letters(text: Str) {
+  (numbered, steps) = walked(text)
+  lines = text.lines()
+  for step in steps {
+    cells = numbered.obstacles[step.visit.obstacle].cells
+    (way_in, way_out) = (numbered.way_in(step.visit).point, numbered.way_out(step.visit).point)
+    for cell in cells {
+      typed = lines[cell.row][cell.column]
+      if typed is 'S' | 'L' | '=' {
+        expect models.touches(way_in, way_in, cell) == (typed != '=')
+        expect typed == '=' or not models.touches(way_out, way_out, cell)
+      }
+    }
+  }
+}
+
+test "the dog steps onto a seesaw or a long jump at its letter, in the mirror too" (seed: u32) {
+  for text in [tidy_map(seed).0, mixed_map(seed)] {
+    expect_entered_at_letters(text)
+    expect_entered_at_letters(mirrored(text))
+  }
+}
+
+test "the mixed maps send the dog over every kind of obstacle, and under a ramp" {
+  var kinds = Set<obstacles.Kind>(), has_crossing = false
+  for seed in 0..100 {
+    (numbered, _) = walked(mixed_map(u32(seed)))
+    for visit in numbered.visits {
+      obstacle = numbered.obstacles[visit.obstacle]
+      kinds.add(obstacle.kind)
+      if obstacle.track != obstacle.cells { has_crossing = true }
+    }
+  }
+
+  expect kinds == Set.of(obstacles.Kind.all) and has_crossing
+}
+
 // Only the letter of an obstacle that has one shows its kind.
 fn part_name(obstacle: Obstacle, cell: Cell) -> Text {
   match obstacle.kind {
@@ -129,7 +175,7 @@ fn part_name(obstacle: Obstacle, cell: Cell) -> Text {
 // The proofs about paths and traps start from the obstacles, so they can't see a cell that's left
 // out.
 test "every symbol on a map is in just one obstacle, of its own kind" (seed: u32) {
-  for text in [tidy_map(seed).0, cramped_map(seed)] {
+  for text in [tidy_map(seed).0, cramped_map(seed), mixed_map(seed)] {
     var typed = List<(Int, Int, Text)>()
     for row, line in text.lines() {
       for column, byte in line.bytes {
