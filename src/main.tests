@@ -666,10 +666,16 @@ test "help is printed for the whole tool, or for one command" with scenarios {
 }
 
 const sample: [u8] = embed "../examples/tisdag.txt"
+const every_kind: [u8] = embed "../examples/klass3.txt"
 const readme: [u8] = embed "../README.md"
 
-test "README.md shows the sample's walk as it's printed" {
-  printed = run(:walk(Walk { file: none, mirror: false }), sample.utf8_lossy())
-  indented = printed.lines().map(line => if line.is_empty() { "" } else { "    {line}" })
-  expect readme.contains(indented.join("\n"))
+fn indented(text: Str) -> Text {
+  text.lines().map(line => if line.is_empty() { "" } else { "    {line}" }).join("\n")
+}
+
+test "README.md shows each sample, and its walk as it's printed" {
+  for map in [sample.utf8_lossy(), every_kind.utf8_lossy()] {
+    expect readme.contains(indented(map))
+    expect readme.contains(indented(printed(map)))
+  }
 }

@@ -26,6 +26,35 @@ awk 'BEGIN { printf " 1\n---\n\n "; for (n = 0; n < 200000; n++) printf "-"; pri
 "$PROGRAM" walk bar > out
 grep -q '^  after 1: the jump at line 4, column 2, 2.0 m ahead$' out
 
+awk 'BEGIN { for (n = 1; n < 200000; n++) printf "="; print "S 1" }' > seesaw
+"$PROGRAM" walk --mirror seesaw > out
+grep -q '^ 1  seesaw 100000.0 m  W  *finish$' out
+
+awk 'BEGIN { print "1"; for (n = -100000; n <= 100000; n++) printf n ? "-" : "W"; print "" }' > wall
+"$PROGRAM" walk wall > out
+grep -q '^ 1  wall  *N  *finish$' out
+
+# One tunnel under 50,000 ramps, and then 50,000 tunnels under one ramp.
+awk 'BEGIN {
+  for (row = 0; row < 3; row++) {
+    printf row == 1 ? "1 oo" : "    "
+    for (n = 0; n < 50000; n++) printf row == 1 ? "#oo" : "#  "
+    print ""
+  }
+}' > crossings
+"$PROGRAM" walk crossings > out
+grep -q '^ 1  tunnel 75001.0 m  W  *finish$' out
+
+awk 'BEGIN {
+  for (row = 0; row < 3; row++) {
+    printf row == 1 ? "1 ##" : "    "
+    for (n = 0; n < 50000; n++) printf row == 1 ? "###" : "o  "
+    print ""
+  }
+}' > crossings
+"$PROGRAM" walk crossings > out
+grep -q '^ 1  ramp 75001.0 m  W  *finish$' out
+
 # Mirroring draws no path, so the empty ground between two far corners costs nothing.
 awk 'BEGIN { print "1 |"; for (n = 0; n < 100000; n++) print ""; for (n = 0; n < 100000; n++) printf " "; print "2 |" }' > sparse
 "$PROGRAM" mirror sparse > out
