@@ -1,6 +1,6 @@
 // Gives each number its obstacle and its side, and puts the visits in order.
 import ./geometry { Cell, Point, distance_squared }
-import ./obstacles { Entrance, Obstacle, Side }
+import ./obstacles { Entrance, Obstacle, Side, runs_from_letter }
 import ./problems { BadMap, Problem, fail_if_any }
 import ./sheet { Label, Sheet }
 
@@ -335,6 +335,16 @@ pub fn read(sheet: Sheet) -> Course {
       every number in label.numbers {
         visit = result.visits[number - 1]
         not is_backward(label, result.obstacles[visit.obstacle], visit.side)
+      }
+    }
+  }
+
+  // The dog steps onto a seesaw or a long jump where its letter is typed, and off at the other end.
+  claim if succeeds {
+    every visit in result.visits {
+      obstacle = result.obstacles[visit.obstacle]
+      if obstacle.kind is :seesaw | :long_jump {
+        runs_from_letter(result.way_in(visit), result.way_out(visit), obstacle, sheet.symbols)
       }
     }
   }

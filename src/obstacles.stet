@@ -73,6 +73,40 @@ pub fn Obstacle.cell_at(self, side: Side) -> Cell {
 
 pub fn Obstacle.description(self) -> Text { "the {@kind.title} at {@top_left().place()}" }
 
+// The entrance is on the outer edge of `end`, and faces straight away from `inner`.
+spec fn is_mouth(entrance: Entrance, end: Cell, inner: Cell) -> Bool {
+  (rows, columns) = (end.row - inner.row, end.column - inner.column)
+  entrance.point.x == 2 * end.column + columns
+    and entrance.point.y == 4 * end.row + 2 * rows
+    and entrance.gate.x == 2 * (end.column + columns)
+    and entrance.gate.y == 4 * (end.row + rows)
+}
+
+// The way in is at the end where a seesaw's `S` or a long jump's `L` is typed, and the way out is
+// at the other.
+pub spec fn runs_from_letter(
+  way_in: Entrance,
+  way_out: Entrance,
+  obstacle: Obstacle,
+  symbols: Map<Cell, Symbol>,
+) -> Bool {
+  cells = obstacle.cells
+  last = cells.size - 1
+  last >= 1
+    and (if obstacle.kind is :seesaw {
+      symbols.get(cells[0]) is some(:seesaw)
+    } else {
+      symbols.get(cells[0]) is some(:long_jump)
+    })
+    and is_mouth(way_in, cells[0], cells[1])
+    and is_mouth(way_out, cells[last], cells[last - 1])
+}
+
+spec fn has_letter_in_front(obstacle: Obstacle, symbols: Map<Cell, Symbol>) -> Bool {
+  obstacle.kind is not :seesaw | :long_jump
+    or runs_from_letter(obstacle.front, obstacle.back, obstacle, symbols)
+}
+
 // A tunnel passes under a ramp's character, between two of its own.
 type Crossing { under: Cell, mouths: List<Cell> }
 
@@ -85,6 +119,10 @@ type Layout {
 
 // Returns the obstacles in reading order.
 pub fn recognize(symbols: Map<Cell, Symbol>) -> List<Obstacle> {
+  claim if succeeds {
+    every obstacle in result { has_letter_in_front(obstacle, symbols) }
+  }
+
   var layout = Layout { symbols, strokes: strokes_of(symbols) }
   var found = List<(Cell, Obstacle)>(), problems = List<Problem>(), seen = Set<Cell>()
 
@@ -92,6 +130,9 @@ pub fn recognize(symbols: Map<Cell, Symbol>) -> List<Obstacle> {
   starts = symbols.keys().sorted()
   tunnels = starts.filter(cell => symbols[cell] is :tunnel)
   for start in starts.filter(cell => symbols[cell] is not :tunnel | :ground) + tunnels {
+    invariant identical(layout.symbols, symbols)
+    invariant every entry in found { has_letter_in_front(entry.1, symbols) }
+
     if seen.has(start) { continue }
     cells = layout.connected_cells(start)
     seen.extend(cells)
@@ -272,6 +313,8 @@ fn plank_name(symbols: Map<Cell, Symbol>, shape: [Cell]) -> Text {
 }
 
 fn Layout.obstacle_of(self, shape: [Cell]) -> Obstacle {
+  claim if succeeds { has_letter_in_front(result, @symbols) }
+
   name = name_of(@symbols, shape)
   cells = @follow(shape, name)
   match @strokes[cells[0]] {
@@ -293,6 +336,8 @@ fn Layout.obstacle_of(self, shape: [Cell]) -> Obstacle {
 
 // Returns a seesaw or a long jump, with its letter at the front.
 fn one_way_obstacle(symbols: Map<Cell, Symbol>, cells: [Cell]) -> Obstacle {
+  claim if succeeds { has_letter_in_front(result, symbols) }
+
   name = plank_name(symbols, cells)
   letter = match cells.filter(cell => symbols[cell] is not :plank) {
     [] => fail Problem { cell: cells[0], mistake: :no_letter }
