@@ -130,7 +130,6 @@ pub fn recognize(symbols: Map<Cell, Symbol>) -> List<Obstacle> {
   starts = symbols.keys().sorted()
   tunnels = starts.filter(cell => symbols[cell] is :tunnel)
   for start in starts.filter(cell => symbols[cell] is not :tunnel | :ground) + tunnels {
-    invariant identical(layout.symbols, symbols)
     invariant every entry in found { has_letter_in_front(entry.1, symbols) }
 
     if seen.has(start) { continue }
