@@ -25,7 +25,8 @@ pub type Side = front | back
 // `cells` run from one end of the shape to the other. Which side is the front means nothing, except
 // that a chain's is at its first cell, and that's where a one-way obstacle has its letter.
 //
-// `track` is the same cells, together with those of any ramp that a tunnel passes under on the way.
+// `track` is the cells that the dog runs along, which include those of any ramp that a tunnel
+// passes under. A bar has none.
 pub data Obstacle {
   kind: Kind,
   cells: List<Cell>,
@@ -112,7 +113,7 @@ type Crossing { under: Cell, mouths: List<Cell> }
 
 // A sheet's symbols, and how they join up. Each crossing is listed at all three of its characters.
 type Layout {
-  symbols: Map<Cell, Symbol>,
+  symbols: read Map<Cell, Symbol>,
   strokes: Map<Cell, Symbol>,
   crossings: Map<Cell, List<Crossing>> = Map(),
 }
@@ -362,7 +363,7 @@ fn bar_obstacle(symbols: Map<Cell, Symbol>, cells: [Cell], across: Point) -> Obs
   Obstacle {
     kind,
     cells,
-    track: cells,
+    track: [],
     front: Entrance { point, gate: point.minus(across) },
     back: Entrance { point, gate: point.plus(across) },
   }

@@ -156,7 +156,7 @@ test "the mixed maps send the dog over every kind of obstacle, and under a ramp"
     for visit in numbered.visits {
       obstacle = numbered.obstacles[visit.obstacle]
       kinds.add(obstacle.kind)
-      if obstacle.track != obstacle.cells { has_crossing = true }
+      if obstacle.track.size > obstacle.cells.size { has_crossing = true }
     }
   }
 
