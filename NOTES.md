@@ -2,15 +2,15 @@
 
 ## Open questions about the spec
 These answers are ours, so please check them.
-- **Is a tyre's or a wall's letter refused if it's the very middle of one bar, and off the middle of
-  another that crosses it?** We say no, since it's the very middle of exactly one. It cuts the other
-  bar into two jumps, as any obstacle does.
-- **Are two mouths of the same piece of tunnel joined under a ramp?** We say yes, so a tunnel that
-  loops round the end of a ramp and meets itself under it is refused as a closed ring.
+- **What does `--reverse` do with a course that uses a seesaw or a long jump?** We refuse it, and
+  name each such number. The ticket has the dog go in where it would have come out, but rule 9 says
+  that it's never sent onto these from the wrong end. Taking them from the letter instead would
+  change the legs' lengths, against rule 11. One that has no number doesn't stop the walk.
 
 ## Rules that must always hold
 1. My dog takes the obstacles in the order of their numbers, and enters each from the side where I
-   typed that number.
+   typed that number. With `--reverse` it takes them from the highest number down to 1, and goes in
+   where it would have come out.
 2. If I use an obstacle twice, each visit has its own entry direction.
 3. If a number could belong to two obstacles, I'm told so, and no path is drawn.
 4. Mirroring swaps every left and right turn, and keeps the order and the distances.
@@ -22,9 +22,10 @@ These answers are ours, so please check them.
 8. Output that's lost to a full disk always gives exit code 3. A message on standard error isn't
    output, so if only a complaint is lost, the exit code is still its 1 or 2.
 9. My dog is never sent onto a seesaw or a long jump from the wrong end, in the map or in its
-   mirror.
+   mirror, or with `--reverse`.
 10. Where a tunnel runs under a ramp, my dog leaves each by that obstacle's own other end, and the
     crossing is never an entrance or a trap.
+11. A course that's walked backwards is as long as it is forwards, and so is each of its legs.
 
 ## Other rules
 - Jumps are `- | / \`, tunnels are `o` and ramps are `#`. A column is 0.5 m and a line is 1 m.
@@ -33,7 +34,8 @@ These answers are ours, so please check them.
   end is reported with the other misplaced numbers. Either end of a long jump can be a trap.
 - Any `=`, `S` and `L` that touch are one shape, which needs just one letter, at an end.
 - A tyre (`-@-`) and a wall (`-W-`) follow a jump's rules. The letter has to be the very middle of
-  exactly one bar, with that bar's symbol on both sides of it. So no bar has two letters.
+  exactly one bar, with that bar's symbol on both sides of it. So no bar has two letters. If it's
+  also off the middle of a bar that crosses there, it cuts that one into two jumps.
 - A number that's within two columns and one line of two obstacles is reported, even if one is
   nearer.
 - The dog crosses a jump in the middle of its bar and at right angles. It's lined up for one cell
@@ -56,6 +58,7 @@ These answers are ours, so please check them.
   of another obstacle cuts a shape in two. Two slanted shapes can also cross between characters.
 - A crossing is `o#o` in a straight line, where the `#` is neither end of its ramp, and each `o` is
   alone or is a mouth that faces a character of that ramp next to it. The ramp has to be straight.
+- A tunnel whose two mouths meet under a ramp is refused as a closed ring.
 - A crossing's `#` is the ramp's, so a number beside it is beside the ramp. But it counts in the
   tunnel's length, and when a number's place is counted along the tunnel.
 - A character that's in two crossings is refused as a fork. So a tunnel needs two `o` between two
@@ -63,6 +66,9 @@ These answers are ours, so please check them.
 - A course is refused if another obstacle blocks a way in or out that it uses, or walls off a leg.
 - Mistakes are reported a stage at a time: characters, shapes, where the numbers are, their order,
   blocked entrances, and the first leg that's walled off. `mirror` refuses the same maps as `walk`.
+  `--reverse` gives the same messages for them, and only then looks for seesaws and long jumps.
+- With `--reverse`, each visit keeps its typed number. Sides, turns, equal ways and traps are all
+  found afresh, as the dog now runs, and traps are listed in the order of that run.
 - Equally short ways are printed with `OR`: the leftmost and the rightmost. Two ways are equal if
   they differ by no more than a nanometre. If both have the same turns, those are printed once.
 - Bends to the same side add up to one turn. A tunnel shows only what all its bends add up to.
