@@ -8,8 +8,14 @@ import ./sheet { Label, Sheet }
 // obstacle, so an obstacle can be taken both ways.
 pub data Visit { obstacle: Size, side: Side }
 
-// The visit at position 0 is number 1.
-pub data Course { obstacles: List<Obstacle>, visits: List<Visit> }
+// `visits` are in the order that the dog makes them. So number 1 is the first, or the last if the
+// course is reversed.
+pub data Course { obstacles: List<Obstacle>, visits: List<Visit>, is_reversed: Bool = false }
+
+// Returns the number that's typed for the visit at this position.
+pub fn Course.number_at(self, at: Int) -> Int {
+  if @is_reversed { @visits.size - at } else { at + 1 }
+}
 
 pub fn Course.way_in(self, visit: Visit) -> Entrance {
   spec obstacle = @obstacles[visit.obstacle]
@@ -23,6 +29,28 @@ pub fn Course.way_out(self, visit: Visit) -> Entrance {
   claim result == if visit.side is :front { obstacle.back } else { obstacle.front }
 
   @obstacles[visit.obstacle].entrance(visit.side.opposite())
+}
+
+// Returns the course as it's run backwards. It's refused if that would send the dog onto a seesaw
+// or a long jump from the wrong end.
+pub fn Course.reversed(self) -> Course {
+  var problems = List<Problem>()
+  for at, visit in @visits {
+    obstacle = @obstacles[visit.obstacle]
+    if obstacle.kind.is_one_way {
+      problems.push(Problem {
+        cell: obstacle.top_left(),
+        mistake: :one_way(@number_at(at), obstacle.kind.title),
+      })
+    }
+  }
+
+  fail_if_any(problems)
+  Course {
+    obstacles: @obstacles,
+    visits: @visits.reversed().map(visit => Visit { ..visit, side: visit.side.opposite() }),
+    is_reversed: not @is_reversed,
+  }
 }
 
 // Some character of the label is within one line and two columns of the cell.

@@ -2,12 +2,12 @@
 import cli
 import io
 import system
-import ./course
+import ./course { Course }
 import ./drawing
 import ./problems { BadMap }
 import ./report
 import ./sheet { Sheet }
-import ./walk
+import ./walk { Step }
 
 // Walks a dog agility course that's drawn as a text map.
 type Command =
@@ -16,13 +16,18 @@ type Command =
 
 data Walk {
   file: cli.File?,
-  mirror: Bool,  // walk the course's mirror image
+  mirror: Bool,   // walk the course's mirror image
+  reverse: Bool,  // walk the course backwards, from the highest number to 1
 }
 
 data Mirror { file: cli.File? }
 
 Command is cli.Cli
-Walk is cli.Cli { file as "FILE", mirror as "-m --mirror" }
+
+Walk is cli.Cli {
+  file as "FILE", mirror as "-m --mirror", reverse as "-r --reverse"
+}
+
 Mirror is cli.Cli { file as "FILE" }
 
 fn Command.file(self) -> cli.File? {
@@ -32,18 +37,26 @@ fn Command.file(self) -> cli.File? {
   }
 }
 
-fn walk_report(map: Sheet) -> Text {
+fn walk_report(map: Sheet, backwards: Bool) -> Text {
   // No path is drawn unless every number has been given its one obstacle.
   claim before drawing.draw(drawn, _, _) { course.read(drawn) returned _ }
 
   numbered = course.read(map)
-  steps = walk.steps(numbered)
+  forwards = walk.steps(numbered)
+  if not backwards { return walk_text(map, numbered, forwards) }
+  reversed = numbered.reversed()
+  walk_text(map, reversed, walk.steps(reversed))
+}
+
+fn walk_text(map: Sheet, numbered: Course, steps: [Step]) -> Text {
   "{drawing.draw(map, numbered, steps)}\n{report.describe(numbered, steps)}"
 }
 
 // Walks the map as it was typed first, so that a message points at the right column.
-fn checked_mirror(typed: Sheet) -> Sheet {
-  _ = walk.steps(course.read(typed))
+fn checked_mirror(typed: Sheet, backwards: Bool) -> Sheet {
+  numbered = course.read(typed)
+  _ = walk.steps(numbered)
+  if backwards { _ = numbered.reversed() }
   typed.mirrored()
 }
 
@@ -65,8 +78,11 @@ fn run(command: Command, text: Str) -> Text {
 
   typed = sheet.read(text)
   match command {
-    :walk(options) => walk_report(if options.mirror { checked_mirror(typed) } else { typed })
-    :mirror(_) => checked_mirror(typed).text()
+    :walk(options) => {
+      map = if options.mirror { checked_mirror(typed, options.reverse) } else { typed }
+      walk_report(map, options.reverse)
+    }
+    :mirror(_) => checked_mirror(typed, backwards: false).text()
   }
 }
 

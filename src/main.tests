@@ -6,6 +6,8 @@ fn with_tool(scene: fn()) {
   scenarios.run(main, autostart: false, files: [("course", "1 |\n")], scene)
 }
 
+const every_command: List<Text> = ["walk", "walk --mirror", "walk -r", "walk -r -m", "mirror"]
+
 test "a map comes from a file or from standard input" with scenarios {
   with_tool(() => {
     expect run_command("mirror course") == CommandResult { stdout: "| 1\n" }
@@ -76,7 +78,7 @@ test "walk lists the visits, distances and turns, and --mirror swaps left and ri
 test "an ambiguous number is all that's printed, at the place where it was typed" with scenarios {
   with_tool(() => {
     stderr = "agility: line 1, column 3: 1 could belong to the jump at line 1, column 1 or the ramp at line 1, column 5\n"
-    expect run_command(each("walk", "walk --mirror", "mirror"), input: "| 1 #####")
+    expect run_command(each(every_command), input: "| 1 #####")
       == CommandResult { exit_code: 1, stderr }
   })
 }
@@ -101,7 +103,9 @@ test "walk says where each trap is" with scenarios {
   })
 }
 
-fn printed(map: Str, mirror: Bool = false) -> Text { run(:walk(Walk { file: none, mirror }), map) }
+fn printed(map: Str, mirror: Bool = false, reverse: Bool = false) -> Text {
+  run(:walk(Walk { file: none, mirror, reverse }), map)
+}
 
 test "a bar whose end is dead ahead is a trap, in the mirror too" {
   map = """
@@ -368,7 +372,7 @@ test "a long jump's far end is a trap, and a seesaw's isn't" {
 test "every command refuses a number at the wrong end of a seesaw" with scenarios {
   stderr = "agility: line 1, column 22: 2 is at the wrong end of the seesaw at line 1, column 13\n"
   with_tool(() => {
-    expect run_command(each("walk", "walk --mirror", "mirror"), input: "1 |         S======= 2\n")
+    expect run_command(each(every_command), input: "1 |         S======= 2\n")
       == CommandResult { exit_code: 1, stderr }
   })
 }
@@ -579,11 +583,13 @@ test "every command refuses a course that can't be run, in the same words" with 
     """
   (input, message) = each(
     ("1 ooooo|", "line 1, column 3: another obstacle blocks the way out of number 1"),
+    ("1 |##\n\n\n2 |\n", "line 1, column 3: another obstacle blocks the way out of number 1"),
+    ("1 S==|", "line 1, column 3: another obstacle blocks the way out of number 1"),
     ("   1\n|ooooooo", "line 2, column 2: another obstacle blocks the way into number 1"),
     (walled_off, "line 3, column 12: the dog can't get from number 1 to number 2"),
   )
   with_tool(() => {
-    expect run_command(each("walk", "walk --mirror", "mirror"), input: input)
+    expect run_command(each(every_command), input: input)
       == CommandResult { exit_code: 1, stderr: "agility: {message}\n" }
   })
 }
@@ -611,14 +617,223 @@ fn seen_in_mirror(column: Str) -> Text {
 
 test "--mirror prints the same rows and length, with left and right swapped" (seed: u32) {
   for text in [maps.tidy_map(seed).0, maps.cramped_map(seed), maps.mixed_map(seed)] {
-    plain = run(:walk(Walk { file: none, mirror: false }), text)
-    mirrored = run(:walk(Walk { file: none, mirror: true }), text)
+    plain = printed(text)
+    mirrored = printed(text, mirror: true)
     expect listing(mirrored) == listing(plain).map(row => row.map(column => seen_in_mirror(column)))
 
     // It's also the walk of the map that `mirror` prints.
     shared_map = run(:mirror(Mirror { file: none }), text)
-    expect run(:walk(Walk { file: none, mirror: false }), shared_map) == mirrored
+    expect printed(shared_map) == mirrored
   }
+}
+
+test "--reverse starts at the highest number, and counts down" with scenarios {
+  input = """
+    1 |         2 |
+
+
+                          3
+                         ---
+    """
+  stdout = """
+    1: 1 |....<....2.|..
+    2:                  .<
+    3:                    ..
+    4:                      .3
+    5:                      ---
+
+    No  Obstacle  From  To next  Turns on the way
+     3  jump      S       6.1 m  left 90°
+     2  jump      E       6.0 m  straight
+     1  jump      E      finish
+
+    Length: 12.1 m
+    Traps: none
+
+    """
+  with_tool(() => {
+    expect run_command(each("walk --reverse", "walk -r"), input: input) == CommandResult { stdout }
+  })
+}
+
+test "backwards, a tunnel and a weave are entered at their other ends" {
+  map = """
+    1 oooooo
+            o
+            o
+            o
+
+
+            2
+           -@-
+
+                    3 xxxxxxxx
+    """
+  expect printed(map, reverse: true) == """
+     1: 1 oooooo
+     2:         o
+     3:         o
+     4:         o
+     5:         ^
+     6:         .
+     7:         2
+     8:        -@-
+     9:         ....<
+    10:              ...3.xxxxxxxx
+
+    No  Obstacle                From  To next  Turns on the way
+     3  weave 4.0 m             E       5.9 m  right 90°
+     2  tyre                    S       3.5 m  straight
+     1  tunnel 6.4 m, left 90°  S      finish
+
+    Length: 19.7 m
+    Traps: none
+
+    """
+}
+
+test "backwards, traps are listed by typed number in the order of the run" {
+  map = """
+       |        3 |         4 |
+
+
+    1 |         2 |
+    """
+  expect printed(map, reverse: true) == """
+    1:    |!       3.|....<....4.|
+    2:               .
+    3:               v
+    4: 1 |!...<....2.|!
+
+    No  Obstacle  From  To next  Turns on the way
+     4  jump      E       6.0 m  straight
+     3  jump      E       4.2 m  left 108°, right 108°
+     2  jump      E       6.0 m  straight
+     1  jump      E      finish
+
+    Length: 16.2 m
+    Traps:
+      after 4: the jump at line 4, column 15, 6.7 m ahead
+      after 3: the jump at line 1, column 4, 5.5 m ahead
+      after 3: the jump at line 4, column 3, 6.7 m ahead
+      after 2: the jump at line 1, column 4, 6.3 m ahead
+
+    """
+}
+
+test "backwards, the next obstacle is the one that the dog now takes next" {
+  map = """
+              1
+              o
+              o
+      ################ 3
+              o
+               ooo           2 |
+    """
+  expect printed(map, reverse: true) == """
+    1:           1
+    2:           o
+    3:           o
+    4:   ################!3...
+    5:           o            .>....
+    6:            ooo.....<.....2!|.
+
+    No  Obstacle                 From  To next  Turns on the way
+     3  ramp 8.0 m               W       6.8 m  right 180°
+     2  jump                     E       6.8 m  straight
+     1  tunnel 5.9 m, right 90°  E      finish
+
+    Length: 27.5 m
+    Traps:
+      after 3: the wrong side of the next jump at line 6, column 28, 5.2 m ahead
+      after 2: the ramp at line 4, column 18, 5.2 m ahead
+
+    """
+}
+
+test "--reverse and --mirror go together, in either order" with scenarios {
+  input = """
+    ; Baklänges
+    1 |         2 | 4
+
+
+
+                       3
+                      -W-
+    """
+  stdout = """
+    ; Baklänges
+    2:     4.|.2....>....| 1
+    3:     ^.
+    4:    ..
+    5:   . .
+    6:  3  v
+    7: -W-.
+    8:  ...
+
+    No  Obstacle  From  To next  Turns on the way
+     4  jump      E       8.6 m  left 81°, right 171°
+     3  wall      S       6.0 m  right 90°
+     2  jump      W       6.0 m  straight
+     1  jump      W      finish
+
+    Length: 20.6 m
+    Traps: none
+
+    """
+  with_tool(() => {
+    expect run_command(each("walk --reverse --mirror", "walk --mirror --reverse"), input: input)
+      == CommandResult { stdout }
+  })
+}
+
+test "a course of one obstacle can be walked backwards" {
+  map = """
+    1 ########
+    """
+  expect printed(map, reverse: true) == """
+    1: 1 ########
+
+    No  Obstacle    From  To next  Turns on the way
+     1  ramp 4.0 m  E      finish
+
+    Length: 4.0 m
+    Traps: none
+
+    """
+}
+
+test "backwards, the first of two equal ways is still the one on the dog's left" {
+  expect listing(printed("1 |       | 2", reverse: true))[0]
+    == ["2", "jump", "W", "6.1 m", "left 194°, right 14° OR right 194°, left 14°"]
+}
+
+test "--reverse refuses each visit to a seesaw or a long jump, where it's typed" with scenarios {
+  stderr = """
+    agility: line 1, column 11: number 3 is a long jump, which can't be taken backwards
+    agility: line 4, column 5: number 2 is a seesaw, which can't be taken backwards
+    agility: line 4, column 5: number 4 is a seesaw, which can't be taken backwards
+
+    """
+  with_tool(() => {
+    expect run_command(each("walk -r", "walk -r -m"), input: "1 |       ==L 3\n\n\n2,4 S===")
+      == CommandResult { exit_code: 1, stderr }
+  })
+}
+
+test "a seesaw or a long jump with no number doesn't stop --reverse, and can be a trap" {
+  expect printed("===S    1 |", reverse: true).ends_with("Traps: none\n")
+  map = "{each("===S", "===L", "L===")}    2 |\n\n\n        1 |"
+  expect printed(map, reverse: true).ends_with("at line 1, column 4, 3.3 m ahead\n")
+  expect printed("S===    2 |\n\n\n        1 |", reverse: true).ends_with("Traps: none\n")
+}
+
+test "mirror doesn't take --reverse" with scenarios {
+  with_tool(() => {
+    option = each("--reverse", "-r")
+    expect run_command("mirror {option}", input: "1 |         2 |\n")
+      == CommandResult { exit_code: 2, stderr: "agility: unknown option {option} (see --help)\n" }
+  })
 }
 
 test "every mistake of a stage is printed, in reading order" with scenarios {
@@ -649,6 +864,17 @@ test "help is printed for the whole tool, or for one command" with scenarios {
         Walks a dog agility course that's drawn as a text map.
           walk [FILE]    print the dog's path, turns and traps
           mirror [FILE]  print the map with left and right swapped
+          -h, --help
+
+        """,
+    }
+
+    expect run_command(each("walk --help", "help walk")) == CommandResult {
+      stdout: """
+        usage: agility walk [options] [FILE]
+        print the dog's path, turns and traps
+          -m, --mirror   walk the course's mirror image
+          -r, --reverse  walk the course backwards, from the highest number to 1
           -h, --help
 
         """,

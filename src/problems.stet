@@ -25,6 +25,7 @@ pub type Mistake =
   | no_way_in(number: Int)
   | no_way_out(number: Int)
   | walled_off(from_number: Int)
+  | one_way(number: Int, kind: Text)
 
 // A mistake in the map as a whole has no cell.
 pub data Problem { cell: Cell?, mistake: Mistake }
@@ -81,5 +82,6 @@ fn explain(mistake: Mistake) -> Text {
     :no_way_in(number) => "another obstacle blocks the way into number {number}"
     :no_way_out(number) => "another obstacle blocks the way out of number {number}"
     :walled_off(number) => "the dog can't get from number {number} to number {number + 1}"
+    :one_way(number, kind) => "number {number} is a {kind}, which can't be taken backwards"
   }
 }

@@ -62,7 +62,8 @@ fn traps_text(course: Course, steps: [Step]) -> Text {
   for at, step in steps {
     leg = step.leg else continue
     for trap in leg.traps {
-      text.add("  after {at + 1}: {trap_text(course, trap, course.visits[at + 1])}\n")
+      warning = trap_text(course, trap, course.visits[at + 1])
+      text.add("  after {course.number_at(at)}: {warning}\n")
     }
   }
 
@@ -71,7 +72,7 @@ fn traps_text(course: Course, steps: [Step]) -> Text {
 
 pub fn describe(course: Course, steps: [Step]) -> Text {
   var rows: List<List<Text>> = [["No", "Obstacle", "From", "To next", "Turns on the way"]]
-  for at, step in steps { rows.push(row(course, at + 1, step)) }
+  for at, step in steps { rows.push(row(course, course.number_at(at), step)) }
   listing = unicode.format_table(rows, [:right, :left, :left, :right])
   "{listing}\nLength: {meters_text(steps.sum(step => step.meters()))}\n{traps_text(course, steps)}"
 }
