@@ -25,7 +25,9 @@ data Mirror { file: cli.File? }
 Command is cli.Cli
 
 Walk is cli.Cli {
-  file as "FILE", mirror as "-m --mirror", reverse as "-r --reverse"
+  file as "FILE"
+  mirror as "-m --mirror"
+  reverse as "-r --reverse"
 }
 
 Mirror is cli.Cli { file as "FILE" }
@@ -43,13 +45,14 @@ fn walk_report(map: Sheet, backwards: Bool) -> Text {
 
   numbered = course.read(map)
   forwards = walk.steps(numbered)
-  if not backwards { return walk_text(map, numbered, forwards) }
+  meters = walk.total_meters(forwards)
+  if not backwards { return walk_text(map, numbered, forwards, meters) }
   reversed = numbered.reversed()
-  walk_text(map, reversed, walk.steps(reversed))
+  walk_text(map, reversed, walk.steps_back(reversed, forwards), meters)
 }
 
-fn walk_text(map: Sheet, numbered: Course, steps: [Step]) -> Text {
-  "{drawing.draw(map, numbered, steps)}\n{report.describe(numbered, steps)}"
+fn walk_text(map: Sheet, numbered: Course, steps: [Step], meters: F64) -> Text {
+  "{drawing.draw(map, numbered, steps)}\n{report.describe(numbered, steps, meters)}"
 }
 
 // Walks the map as it was typed first, so that a message points at the right column.

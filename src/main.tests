@@ -808,6 +808,28 @@ test "backwards, the first of two equal ways is still the one on the dog's left"
     == ["2", "jump", "W", "6.1 m", "left 194°, right 14° OR right 194°, left 14°"]
 }
 
+// This course is within a hair of 86.75 m. Added up from the finish, its legs come to 86.8 m.
+test "a length that could round either way is the same backwards" {
+  var map = ""
+  for at, (lines_down, column) in [
+    (0, 2),
+    (5, 22),
+    (4, 32),
+    (5, 51),
+    (4, 71),
+    (1, 78),
+    (1, 94),
+    (5, 110),
+    (5, 129),
+    (2, 149),
+    (1, 158),
+  ] {
+    map.add("\n".repeat(lines_down) + "{at + 1} |".pad_start(column + 1))
+  }
+
+  expect printed(map, reverse: each(false, true)).contains("Length: 86.7 m")
+}
+
 test "--reverse refuses each visit to a seesaw or a long jump, where it's typed" with scenarios {
   stderr = """
     agility: line 1, column 11: number 3 is a long jump, which can't be taken backwards

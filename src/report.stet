@@ -70,9 +70,9 @@ fn traps_text(course: Course, steps: [Step]) -> Text {
   if text.is_empty() { "Traps: none\n" } else { "Traps:\n{text}" }
 }
 
-pub fn describe(course: Course, steps: [Step]) -> Text {
+pub fn describe(course: Course, steps: [Step], total_meters: F64) -> Text {
   var rows: List<List<Text>> = [["No", "Obstacle", "From", "To next", "Turns on the way"]]
   for at, step in steps { rows.push(row(course, course.number_at(at), step)) }
   listing = unicode.format_table(rows, [:right, :left, :left, :right])
-  "{listing}\nLength: {meters_text(steps.sum(step => step.meters()))}\n{traps_text(course, steps)}"
+  "{listing}\nLength: {meters_text(total_meters)}\n{traps_text(course, steps)}"
 }

@@ -1,11 +1,10 @@
 import ./maps
 import ./models
 import ./obstacles { Entrance, Obstacle, Side }
-import ./sheet
 
 fn described(text: Str) -> Text {
-  numbered = course.read(sheet.read(text))
-  describe(numbered, walk.steps(numbered))
+  (numbered, steps) = maps.walked(text)
+  describe(numbered, steps, walk.total_meters(steps))
 }
 
 // Returns the line for number 1, with one space between its words.
@@ -249,7 +248,9 @@ test "a generated map's report is word for word the plain one" (seed: u32) {
     maps.mixed_map(seed),
   ] {
     (numbered, steps) = maps.walked(text)
-    expect describe(numbered, steps).lines().map(line => line.words().list().join(" "))
+    expect describe(numbered, steps, walk.total_meters(steps))
+        .lines()
+        .map(line => line.words().list().join(" "))
       == plain_report(numbered, steps)
   }
 }

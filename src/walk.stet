@@ -19,6 +19,8 @@ pub data Step { visit: Visit, through_meters: F64, curve: Turn?, leg: Leg? }
 
 pub fn Step.meters(self) -> F64 { @through_meters + (@leg?.meters else 0.0) }
 
+pub fn total_meters(steps: [Step]) -> F64 { steps.sum(step => step.meters()) }
+
 // Every step but the last has a leg, whose traps are those that the dog sees from its way out.
 spec fn warns_rightly(course: Course, at: Size, leg: Leg?) -> Bool {
   (some(visit), some(next)) =
@@ -78,6 +80,23 @@ pub fn steps(course: Course) -> List<Step> {
   ring = Ring(course.obstacles)
   check_entrances(course, ring)
   List.filled_by(course.visits.size, at => step(course, ring, at))
+}
+
+// Returns the steps of a reversed course, with the distances that were measured forwards. Floats
+// that are added up in another order can round the other way.
+pub fn steps_back(reversed: Course, forwards: [Step]) -> List<Step> {
+  require forwards.size == reversed.visits.size
+
+  afresh = steps(reversed)
+  last = afresh.size - 1
+  List.filled_by(afresh.size, at => Step {
+    ..afresh[at],
+    through_meters: forwards[last - at].through_meters,
+    leg: afresh[at].leg.map(leg => Leg {
+      ..leg,
+      meters: forwards[last - at - 1].leg?.meters else panic("only the last step has no leg"),
+    }),
+  })
 }
 
 fn step(course: Course, ring: Ring, at: Size) -> Step {
