@@ -858,6 +858,24 @@ test "mirror doesn't take --reverse" with scenarios {
   })
 }
 
+// Returns each leg's length in the order of the run, and then the whole length.
+fn lengths(output: Str) -> (List<Text>, Text) {
+  rows = listing(output)
+  (rows[..rows.size - 2].map(row => row[3]), rows[rows.size - 1][0])
+}
+
+test "--reverse prints the same lengths, unless a seesaw or a long jump refuses it" (seed: u32) {
+  mirror = each(false, true)
+  for text in [maps.tidy_map(seed).0, maps.cramped_map(seed), maps.mixed_map(seed)] {
+    if maps.is_one_way(text) {
+      expect printed(text, mirror, reverse: true) fails BadMap { .. }
+    } else {
+      (legs, whole) = lengths(printed(text))
+      expect lengths(printed(text, mirror, reverse: true)) == (legs.reversed(), whole)
+    }
+  }
+}
+
 test "every mistake of a stage is printed, in reading order" with scenarios {
   stderr = """
     agility: line 1, column 3: 2 could belong to the jump at line 1, column 1 or the jump at line 1, column 5

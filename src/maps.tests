@@ -151,6 +151,27 @@ pub fn walked(text: Str) -> (Course, List<Step>) {
   (numbered, walk.steps(numbered))
 }
 
+pub fn walked_back(text: Str) -> (Course, List<Step>) {
+  (numbered, forwards) = walked(text)
+  reversed = numbered.reversed()
+  (reversed, walk.steps_back(reversed, forwards))
+}
+
+// Whether a number is at an obstacle that has an `S` or an `L` typed in it.
+pub fn is_one_way(text: Str) -> Bool {
+  (numbered, lines) = (walked(text).0, text.lines())
+  numbered.visits.any(visit => {
+    numbered.obstacles[visit.obstacle].cells.any(cell => lines[cell.row][cell.column] is 'S' | 'L')
+  })
+}
+
+// Returns the maps of each sort that can be run backwards. The tidy one always can, since it gets
+// weaves for its seesaws and long jumps.
+pub fn two_way_maps(seed: u32) -> List<Text> {
+  tidy = tidy_map(seed).0.replace("S===", "xxxx").replace("=", "x").replace("L", "x")
+  [tidy, cramped_map(seed), barred_map(seed), mixed_map(seed)].filter(text => not is_one_way(text))
+}
+
 pub fn mirrored(text: Str) -> Text { sheet.read(text).mirrored().text() }
 
 fn walked_in_mirror(text: Str) -> (Course, List<Step>) { walked(mirrored(text)) }

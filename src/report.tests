@@ -206,16 +206,35 @@ fn plain_traps(all: [Obstacle], way_out: Entrance, next: Visit) -> List<Text> {
   found.sorted_by(trap => trap.0).map(trap => trap.1)
 }
 
-// Returns the report's lines, with one space between their words.
-fn plain_report(numbered: Course, steps: [Step]) -> List<Text> {
+// Returns each typed number with its visit, in the order of the run. Backwards, the dog goes in
+// where it would have come out.
+fn plain_run(typed: Course, backwards: Bool) -> List<(Int, Visit)> {
+  var order = List<(Int, Visit)>()
+  for at, visit in typed.visits {
+    if backwards {
+      order.insert(
+        0,
+        (at + 1, Visit { ..visit, side: if visit.side is :front { :back } else { :front } }),
+      )
+    } else {
+      order.push((at + 1, visit))
+    }
+  }
+
+  order
+}
+
+// Returns the report's lines, with one space between their words. `numbered` is as it was typed.
+fn plain_report(numbered: Course, steps: [Step], backwards: Bool = false) -> List<Text> {
+  order = plain_run(numbered, backwards)
   var rows: List<Text> = ["No Obstacle From To next Turns on the way"]
   var traps = List<Text>(), length = 0
-  for at, visit in numbered.visits {
+  for at, (number, visit) in order {
     obstacle = numbered.obstacles[visit.obstacle]
     (way_in, way_out) = plain_ends(obstacle, visit.side)
-    start = "{at + 1} {plain_obstacle(obstacle, visit.side)} {plain_from(way_in)}"
+    start = "{number} {plain_obstacle(obstacle, visit.side)} {plain_from(way_in)}"
     length += models.length(plain_through(obstacle, visit.side))
-    next = numbered.visits.get(at + 1) else {
+    (_, next) = order.get(at + 1) else {
       rows.push("{start} finish")
       break
     }
@@ -231,13 +250,18 @@ fn plain_report(numbered: Course, steps: [Step]) -> List<Text> {
     length += run
     rows.push("{start} {plain_meters(run)} {ways.join(" OR ")}")
     for trap in plain_traps(numbered.obstacles, way_out, next) {
-      traps.push("after {at + 1}: {trap}")
+      traps.push("after {number}: {trap}")
     }
   }
 
   rows.extend(["", "Length: {plain_meters(length)}"])
   rows.push(if traps.is_empty() { "Traps: none" } else { "Traps:" })
   rows + traps
+}
+
+fn report_lines(numbered: Course, steps: [Step], forwards: [Step]) -> List<Text> {
+  text = describe(numbered, steps, walk.total_meters(forwards))
+  text.lines().map(line => line.words().list().join(" "))
 }
 
 test "a generated map's report is word for word the plain one" (seed: u32) {
@@ -248,9 +272,16 @@ test "a generated map's report is word for word the plain one" (seed: u32) {
     maps.mixed_map(seed),
   ] {
     (numbered, steps) = maps.walked(text)
-    expect describe(numbered, steps, walk.total_meters(steps))
-        .lines()
-        .map(line => line.words().list().join(" "))
-      == plain_report(numbered, steps)
+    expect report_lines(numbered, steps, forwards: steps) == plain_report(numbered, steps)
+  }
+}
+
+// The plain report measures the backward routes, so this also finds them as long as the forward
+// ones.
+test "a generated map's backward report is word for word the plain one" (seed: u32) {
+  for text in maps.two_way_maps(seed) {
+    (numbered, forwards) = maps.walked(text)
+    (reversed, steps) = maps.walked_back(text)
+    expect report_lines(reversed, steps, forwards) == plain_report(numbered, steps, backwards: true)
   }
 }

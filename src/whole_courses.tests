@@ -2,7 +2,7 @@
 import ./course { Course }
 import ./drawing
 import ./geometry { Cell }
-import ./maps { barred_map, cramped_map, mirrored, mixed_map, tidy_map, walked }
+import ./maps { barred_map, cramped_map, mirrored, mixed_map, tidy_map, walked, walked_back }
 import ./models
 import ./report
 import ./sheet
@@ -38,9 +38,13 @@ fn traps_seen(
   seen.sorted()
 }
 
-fn expect_mirror_image(text: Str) {
-  (numbered, steps) = walked(text)
-  (mirror_numbered, mirror_steps) = walked(mirrored(text))
+fn walked_either_way(text: Str, backwards: Bool) -> (Course, List<Step>) {
+  if backwards { walked_back(text) } else { walked(text) }
+}
+
+fn expect_mirror_image(text: Str, backwards: Bool = false) {
+  (numbered, steps) = walked_either_way(text, backwards)
+  (mirror_numbered, mirror_steps) = walked_either_way(mirrored(text), backwards)
   expect mirror_steps.size == steps.size
   for at, step in steps {
     image = mirror_steps[at]
@@ -58,8 +62,8 @@ fn expect_mirror_image(text: Str) {
 }
 
 // A leg joins its two obstacles, and touches one only as it leaves the first or enters the second.
-fn expect_clear_path(text: Str) {
-  (numbered, steps) = walked(text)
+fn expect_clear_path(text: Str, backwards: Bool = false) {
+  (numbered, steps) = walked_either_way(text, backwards)
   for at in 1..steps.size {
     (from, to) = (steps[at - 1].visit, steps[at].visit)
     leg = steps[at - 1].leg else panic("only the last step has no leg")
@@ -125,6 +129,13 @@ test "with every kind of obstacle, the path is clear and mirroring only swaps le
   text = mixed_map(seed)
   expect_clear_path(text)
   expect_mirror_image(text)
+}
+
+test "backwards, the path is clear and mirroring only swaps left and right" (seed: u32) {
+  for text in maps.two_way_maps(seed) {
+    expect_clear_path(text, backwards: true)
+    expect_mirror_image(text, backwards: true)
+  }
 }
 
 // This goes by the characters that were typed, and not by the kind or the side that was found.

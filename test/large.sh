@@ -11,15 +11,22 @@ awk 'BEGIN {
 }' > jumps
 "$PROGRAM" walk jumps > out
 grep -q '^10000  jump  *W  *finish$' out
+"$PROGRAM" walk --reverse jumps > back
+grep -q '^    1  jump  *E  *finish$' back
+test "$(grep '^Length' back)" = "$(grep '^Length' out)"
 
 # 900 jumps in 30 rows, all numbered from the left, so 29 legs thread 200 m back between the rows.
 awk 'BEGIN { for (n = 1; n <= 900; n++) printf "%12d |%s", n, n % 30 ? "" : "\n\n\n\n" }' > jumps
 "$PROGRAM" walk jumps > out
 grep -q '^900  jump  *W  *finish$' out
+"$PROGRAM" walk --reverse jumps > back
+test "$(grep '^Length' back)" = "$(grep '^Length' out)"
 
 awk 'BEGIN { printf "1 "; for (n = 0; n < 200000; n++) printf "o"; print "" }' > tunnel
 "$PROGRAM" walk tunnel > out
 grep -q '^Length: 100000.0 m$' out
+"$PROGRAM" walk --reverse --mirror tunnel > out
+grep -q '^ 1  tunnel 100000.0 m  W  *finish$' out
 
 # Only the first few characters of this bar are in reach.
 awk 'BEGIN { printf " 1\n---\n\n "; for (n = 0; n < 200000; n++) printf "-"; print "\n\n\n| 2" }' > bar
