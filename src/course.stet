@@ -34,8 +34,27 @@ pub fn Course.way_out(self, visit: Visit) -> Entrance {
 // Returns the course as it's run backwards. It's refused if that would send the dog onto a seesaw
 // or a long jump from the wrong end.
 pub fn Course.reversed(self) -> Course {
+  claim succeeds == every visit in @visits { is_way_in(@obstacles[visit.obstacle], :back) }
+
+  // The visits come in the opposite order, each with its own number, and the dog goes in where it
+  // would have come out.
+  claim if succeeds {
+    result.obstacles == @obstacles
+      and result.visits.size == @visits.size
+      and every at, visit in result.visits {
+        before = @visits.size - 1 - at
+        visit.obstacle == @visits[before].obstacle
+          and result.way_in(visit) == @way_out(@visits[before])
+          and result.way_out(visit) == @way_in(@visits[before])
+          and result.number_at(at) == @number_at(before)
+      }
+  }
+
   var problems = List<Problem>()
   for at, visit in @visits {
+    invariant problems.is_empty()
+      == every done in 0..at { is_way_in(@obstacles[@visits[done].obstacle], :back) }
+
     obstacle = @obstacles[visit.obstacle]
     if obstacle.kind.is_one_way {
       problems.push(Problem {

@@ -4,6 +4,7 @@ import io
 import system
 import ./course { Course }
 import ./drawing
+import ./obstacles { runs_from_letter }
 import ./problems { BadMap }
 import ./report
 import ./sheet { Sheet }
@@ -43,6 +44,28 @@ fn walk_report(map: Sheet, backwards: Bool) -> Text {
   // No path is drawn unless every number has been given its one obstacle.
   claim before drawing.draw(drawn, _, _) { course.read(drawn) returned _ }
 
+  // Whichever way it's walked, the dog steps onto a seesaw or a long jump only at its letter.
+  claim before walk_text(drawn, walked, steps, _) {
+    every step in steps {
+      obstacle = walked.obstacles[step.visit.obstacle]
+      if obstacle.kind is :seesaw | :long_jump {
+        runs_from_letter(
+          walked.way_in(step.visit),
+          walked.way_out(step.visit),
+          obstacle,
+          drawn.symbols,
+        )
+      }
+    }
+  }
+
+  // And its whole length is that of the forward walk.
+  claim before walk_text(_, _, _, length) {
+    course.read(map) returns typed
+      and walk.steps(typed) returns steps
+      and identical(length, walk.total_meters(steps))
+  }
+
   numbered = course.read(map)
   forwards = walk.steps(numbered)
   meters = walk.total_meters(forwards)
@@ -77,6 +100,14 @@ fn run(command: Command, text: Str) -> Text {
       and course.read(map) returns numbered
       and walk.steps(numbered) returns _ {
     succeeds
+  }
+
+  // No option changes the mistakes of a map that can't be.
+  claim if sheet.read(text) returns map {
+    (if course.read(map) fails BadMap(bad) { fails BadMap(reported) and reported == bad })
+      and (if course.read(map) returns numbered and walk.steps(numbered) fails BadMap(bad) {
+        fails BadMap(reported) and reported == bad
+      })
   }
 
   typed = sheet.read(text)

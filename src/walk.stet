@@ -87,6 +87,25 @@ pub fn steps(course: Course) -> List<Step> {
 pub fn steps_back(reversed: Course, forwards: [Step]) -> List<Step> {
   require forwards.size == reversed.visits.size
 
+  // Each obstacle and each leg is as long as it is forwards.
+  claim if succeeds {
+    result.size == forwards.size and every at, step in result {
+      before = forwards.size - 1 - at
+      identical(step.through_meters, forwards[before].through_meters)
+        and (before == 0 or identical(step.leg?.meters, forwards[before - 1].leg?.meters))
+    }
+  }
+
+  // The visits, the path and the traps follow the same rules as on any other walk.
+  claim if succeeds {
+    every at, step in result {
+      step.visit == reversed.visits[at]
+        and is_passable(reversed, step.visit)
+        and leads_on(reversed, at, step.leg)
+        and warns_rightly(reversed, at, step.leg)
+    }
+  }
+
   afresh = steps(reversed)
   last = afresh.size - 1
   List.filled_by(afresh.size, at => Step {
