@@ -103,6 +103,7 @@ fn run(command: Command, text: Str) -> Text {
   }
 
   // No option changes the mistakes of a map that can't be.
+  claim if sheet.read(text) fails BadMap(bad) { fails BadMap(reported) and reported == bad }
   claim if sheet.read(text) returns map {
     (if course.read(map) fails BadMap(bad) { fails BadMap(reported) and reported == bad })
       and (if course.read(map) returns numbered and walk.steps(numbered) fails BadMap(bad) {
