@@ -83,6 +83,7 @@ fn search(
   start = way_out.gate
   var nodes: List<Node> = [Node { point: start, so_far: 0.0 }, Node { point: goal }]
   for point in corners {
+    // A new node hasn't been reached, so it needs no link.
     invariant are_linked(nodes, start, ring.obstacles)
 
     if point != start and point != goal { nodes.push(Node { point }) }
