@@ -1,0 +1,91 @@
+# Reviews
+
+## 2027-01-09, at 19ac4ad
+
+Two bugs, both in how a leg goes round things, and neither large. Nothing was found in the order,
+the sides, the traps, `--mirror` or `--reverse`.
+
+What was tried, on the built program:
+- 31,000 generated courses with every kind of obstacle, curved tunnels and crossings, against a
+  separate model written from README.md and NOTES.md: sides, lengths, each leg's net turn and traps.
+  Each was mirrored too, and 19,000 were walked backwards. All agreed.
+- 478,000 maps of cramped scraps. None crashed, each mirror matched, and each refusal was the same
+  with `-rm`.
+- 250,000 courses with and without spare obstacles, which found the bugs below.
+- Empty, Latin-1, CR LF and doubled maps, odd characters in notes, huge numbers, a link, a pipe, the
+  program piped into itself, closed streams, a full disk and a file size limit.
+- A crowded 50 m ring with a leg that's walled off, which took 0.04 s.
+
+### Bug 1: a spare obstacle that's in nobody's way shortens a leg, and can change the way round
+
+`walk` on this map gives the leg from 1 as `6.9 m  left 7°, right 214°`, round the south of jump 2:
+
+    2 /
+     /       | 1
+             |
+
+Add one jump with no number, well away from that path:
+
+     |
+
+    2 /
+     /       | 1
+             |
+
+Now it's `6.4 m  right 40°, left 193°`, round the north.
+
+Both maps should get the same leg. README.md calls it the shortest run that goes round everything
+else, and the new jump doesn't touch the first route. If the 6.4 m route is allowed, it's open on the
+first map too. If it isn't allowed, since NOTES.md has a route turn off the corner of what it goes
+round, then the second answer is wrong. Taking spare obstacles away made some leg longer in about
+2% of the generated courses, by up to 0.8 m.
+
+### Bug 2: one turn is printed as two to the same side
+
+                                           |
+                                           |
+                                         2 |
+                                           |
+                         ##
+
+
+
+
+
+    \
+     \ 1
+      \
+
+`walk` gives the leg from 1 as `24.5 m  right 186°, right 21°`. It should be one turn, of about
+`right 207°`, since NOTES.md says that bends to the same side add up to one turn, and the report
+shows nothing between these two. It's rare: 33 of the 250,000 courses had it.
+
+### Known gaps, for the owner to decide
+
+README.md or NOTES.md allows each of these, but they could hurt a user.
+
+- **A tunnel that bends just after a ramp is cut in two, with no warning.** This is walked as a
+  straight `tunnel 3.0 m`, and the dog comes out at the bend, right beside the ramp. The piece on the
+  other side is taken as a spare tunnel, though its mouth is against the ramp.
+
+         o
+         o
+      ######
+         oooooo 1
+
+- **Slanted obstacles can run through each other.** This is walked as `seesaw 6.7 m`, straight
+  through the ramp, and a weave is too. Drawn upright, they're refused. NOTES.md allows it, but
+  README.md says that nothing but a tunnel passes under anything.
+
+      1
+       S    #
+        =  #
+         =#
+         #=
+        #  =
+       #    =
+
+- **`--reverse` refuses any course that uses a seesaw or a long jump,** such as examples/klass3.txt.
+  The ticket asks for no such refusal. It's the open question in NOTES.md.
+- **A note inside a map adds a metre of ground.** Notes are printed above the drawing, so three
+  lines of notes between two jumps move them 3 m apart with little to show why.
