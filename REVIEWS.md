@@ -89,3 +89,73 @@ README.md or NOTES.md allows each of these, but they could hurt a user.
   The ticket asks for no such refusal. It's the open question in NOTES.md.
 - **A note inside a map adds a metre of ground.** Notes are printed above the drawing, so three
   lines of notes between two jumps move them 3 m apart with little to show why.
+
+## 2027-01-09, at fa18a4f
+
+A second review, which looked where the one above didn't. One new bug: a tunnel can be entered at
+the wrong end, with no warning. The two bugs above are still open.
+
+What was tried, on the built program:
+- Each place beside both ends of a generated curved tunnel, 208,000 in all. Those where the nearer
+  mouth was in doubt were walked, which found the bug below.
+- 251,000 legs, forwards and backwards, against a separate model: every turn, not just their sum,
+  the real length of each backward leg, and the order of 36,000 `OR`s. All agreed.
+- 38,000 courses turned upside down, and moved onto dotted ground with CR LF. All kept their walks.
+- 145,000 drawings, none of which hid a typed character. On those with one leg, each entrance that's
+  ahead was also checked along the direct line of sight. The misses that were looked at were all
+  hidden or blocked as README.md describes.
+- Thirty odd command lines and file names, pipes that don't block, a 1.6 MB file that isn't a map,
+  and a newcomer's ways to draw things, such as a jump with wings or a dashed bar.
+
+### Bug 3: a number that touches one mouth of a tunnel can send the dog in at the other
+
+`walk` on this map:
+
+      1o      2 |
+    o  o
+    o  o
+     oo
+
+The 1 touches the right-hand mouth, 0.5 m from its `o`, and is 1.4 m from the left-hand one's. So the
+dog should go in on the right: `tunnel 6.7 m, right 180°`, and then `6.9 m` to jump 2. That's what
+`o1` in place of `1o` gives. Rule 1 of NOTES.md has the dog enter where the number is typed, and
+README.md says "by the entrance that's nearer to the number". Refusing the number as unclear would
+be fair too.
+
+The program sends the dog in on the left, and out past the 1: `tunnel 6.7 m, left 180°`, and then
+`5.1 m`. It exits with 0. `--mirror` and `--reverse` have the wrong end too.
+
+It isn't only a U. Here the 1 touches the mouth that faces south, but the dog enters from `W`, at the
+other one:
+
+     ooo
+    o   o
+    o oo
+    o1
+
+It happened at 1.6% of the places that are beside both ends of a tunnel. README.md calls the nearer
+entrance proved, but its claim measures to where the dog lines up, and not to the mouth. The claim
+about a number at one end leaves out a number that's beside both.
+
+### More known gaps, for the owner to decide
+
+- **A slanted tunnel mouth that's right beside a ramp is no trap.** After 1, only the ramp is listed,
+  though the mouth is 3.8 m ahead and faces the dog. It counts as blocked, since the ramp touches its
+  corner. Move the ramp one column to the right, and both are listed.
+
+                ######
+      1 |       o
+                 o
+                  o
+
+      2 |
+
+- **The path can leave the ring.** Here the dog runs above the first line, outside the dotted ground.
+  NOTES.md says that the edge isn't a fence. A fence that's drawn with `-` and `|` does hold the dog,
+  but it's taken as four jumps, and reported as traps.
+
+      ......|.........
+      1 |...|....2 |..
+      ......|.........
+      ......|.........
+      ......|.........
