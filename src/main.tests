@@ -876,6 +876,42 @@ test "--reverse prints the same lengths, unless a seesaw or a long jump refuses 
   }
 }
 
+test "every command refuses a number that would send the dog in at the farther mouth"
+    with scenarios {
+  (input, place, tunnel) = each(
+    ("  1o      2 |\no  o\no  o\n oo\n", "line 1, column 3", "line 1, column 4"),
+    (" ooo\no   o\no oo\no1\n", "line 4, column 2", "line 1, column 2"),
+  )
+  stderr = "agility: {place}: 1 doesn't show which side of the tunnel at {tunnel} to enter from\n"
+  with_tool(() => {
+    expect run_command(each(every_command), input: input) == CommandResult { exit_code: 1, stderr }
+  })
+}
+
+test "a number that's equally near both mouths goes by where the dog lines up" {
+  map = """
+    1 o       2 |
+    o o
+    o o
+     o
+    """
+  expect printed(map) == """
+     :   ....>
+    1: 1 o    ...2.|
+    2: o o
+    3: o o
+    4:  o
+
+    No  Obstacle                 From  To next  Turns on the way
+     1  tunnel 6.2 m, left 180°  N       5.6 m  right 103°, left 13°
+     2  jump                     W      finish
+
+    Length: 11.8 m
+    Traps: none
+
+    """
+}
+
 test "every mistake of a stage is printed, in reading order" with scenarios {
   stderr = """
     agility: line 1, column 3: 2 could belong to the jump at line 1, column 1 or the jump at line 1, column 5
