@@ -103,6 +103,18 @@ spec fn squared_gap(row: Int, column: Int, point: Point) -> Int {
   (point.x - 2 * column) * (point.x - 2 * column) + (point.y - 4 * row) * (point.y - 4 * row)
 }
 
+// The label is beside both ends of a chain, and its character in this column is nearer to the last
+// cell that the dog runs through than to the first.
+spec fn is_nearer_way_out(label: Label, column: Int, obstacle: Obstacle, side: Side) -> Bool {
+  (some(front), some(back)) = (obstacle.track.first(), obstacle.track.last()) else return false
+  (first, last) = if side is :front { (front, back) } else { (back, front) }
+  obstacle.kind is not :jump | :tyre | :wall
+    and reaches(label, first)
+    and reaches(label, last)
+    and squared_gap(label.start.row, column, last.center())
+      < squared_gap(label.start.row, column, first.center())
+}
+
 // Both ends of the label are nearer to the way in than to the way out.
 spec fn is_typed_at(label: Label, obstacle: Obstacle, side: Side) -> Bool {
   way_in = if side is :front { obstacle.front.gate } else { obstacle.back.gate }
@@ -382,6 +394,19 @@ pub fn read(sheet: Sheet) -> Course {
       every number in label.numbers {
         visit = result.visits[number - 1]
         not is_backward(label, result.obstacles[visit.obstacle], visit.side)
+      }
+    }
+  }
+
+  // Nor does a number that's beside both mouths send the dog in at the one that's farther from it,
+  // whichever of its characters that's measured from.
+  claim if succeeds {
+    every label in sheet.labels {
+      every number in label.numbers {
+        visit = result.visits[number - 1]
+        every column in label.start.column..label.start.column + label.text.size {
+          not is_nearer_way_out(label, column, result.obstacles[visit.obstacle], visit.side)
+        }
       }
     }
   }
