@@ -26,6 +26,8 @@ These answers are ours, so please check them.
 10. Where a tunnel runs under a ramp, my dog leaves each by that obstacle's own other end, and the
     crossing is never an entrance or a trap.
 11. A course that's walked backwards is as long as it is forwards, and so is each of its legs.
+12. If my number is beside both mouths of a tunnel, my dog is never sent in at the one that's farther
+    from it. With `--reverse`, rule 1 has it come out where it would have gone in.
 
 ## Other rules
 - Jumps are `- | / \`, tunnels are `o` and ramps are `#`. A column is 0.5 m and a line is 1 m.
@@ -46,6 +48,9 @@ These answers are ours, so please check them.
   Unless it's beside that end of a tunnel or a ramp, it also has to be nearer to it when counted
   along the obstacle. Any other is reported, such as one that's in line with a bar, or halfway along
   a long tunnel. A tunnel's number doesn't have to be at the mouth.
+- Nearness to an entrance is measured to where the dog lines up. But a number that's within two
+  columns and one line of both mouths is also reported if its first or last character is nearer to
+  the `o` where the dog would come out than to the one where it would go in. A tie isn't reported.
 - A trap is within 8 m, and within 30° of the way that the dog faces as it leaves an obstacle. The
   side of a tunnel or a ramp is never one.
 - If a bar's middle isn't a trap, each of its characters is judged as a bar of one character. The

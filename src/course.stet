@@ -100,19 +100,25 @@ spec fn is_backward(label: Label, obstacle: Obstacle, side: Side) -> Bool {
 
 // The square of the distance from a cell to a point, in quarter metres.
 spec fn squared_gap(row: Int, column: Int, point: Point) -> Int {
+  opaque
+
   (point.x - 2 * column) * (point.x - 2 * column) + (point.y - 4 * row) * (point.y - 4 * row)
 }
 
-// The label is beside both ends of a chain, and its character in this column is nearer to the last
-// cell that the dog runs through than to the first.
-spec fn is_nearer_way_out(label: Label, column: Int, obstacle: Obstacle, side: Side) -> Bool {
+// The label is beside both ends of a chain, and one of its characters is nearer to the last cell
+// that the dog runs through than to the first.
+spec fn is_nearer_way_out(label: Label, obstacle: Obstacle, side: Side) -> Bool {
+  opaque
+
   (some(front), some(back)) = (obstacle.track.first(), obstacle.track.last()) else return false
   (first, last) = if side is :front { (front, back) } else { (back, front) }
   obstacle.kind is not :jump | :tyre | :wall
     and reaches(label, first)
     and reaches(label, last)
-    and squared_gap(label.start.row, column, last.center())
-      < squared_gap(label.start.row, column, first.center())
+    and any column in label.start.column..label.start.column + label.text.size {
+      squared_gap(label.start.row, column, last.center())
+        < squared_gap(label.start.row, column, first.center())
+    }
 }
 
 // Both ends of the label are nearer to the way in than to the way out.
@@ -149,6 +155,7 @@ spec fn shows(label: Label, obstacles: [Obstacle], visit: Visit) -> Bool {
   visit.obstacle < obstacles.size
     and is_way_in(obstacles[visit.obstacle], visit.side)
     and is_typed_at(label, obstacles[visit.obstacle], visit.side)
+    and not is_nearer_way_out(label, obstacles[visit.obstacle], visit.side)
     and is_typed_along(label, obstacles[visit.obstacle], visit.side)
     and every at in 0..obstacles.size {
       could_belong(label, obstacles[at]) == (at == visit.obstacle)
@@ -219,6 +226,28 @@ fn agrees_along(label: Label, obstacle: Obstacle, side: Side) -> Bool {
   to_way_in == 0 or to_way_in < to_way_out
 }
 
+fn is_nearer(cell: Cell, point: Point, than: Point) -> Bool {
+  claim result
+    == (squared_gap(cell.row, cell.column, point) < squared_gap(cell.row, cell.column, than))
+
+  distance_squared(cell.center(), point) < distance_squared(cell.center(), than)
+}
+
+// Where a tunnel's mouths are close together, the nearer gate can be that of the farther mouth.
+fn agrees_at_mouths(label: Label, obstacle: Obstacle, side: Side) -> Bool {
+  claim result == not is_nearer_way_out(label, obstacle, side)
+
+  if obstacle.kind.is_bar { return true }
+  (front, back) = (obstacle.track[0], obstacle.track[obstacle.track.size - 1])
+  if not is_near(label, front) or not is_near(label, back) { return true }
+  (way_in, way_out) = if side is :front { (front, back) } else { (back, front) }
+  for column in label.start.column..label.last_column() + 1 {
+    if is_nearer(Cell { ..label.start, column }, way_out.center(), way_in.center()) { return false }
+  }
+
+  true
+}
+
 // A jump's two gates face each other across its bar, so the nearer one is on the same side of it.
 fn nearer_side(cell: Cell, obstacle: Obstacle) -> Side? {
   spec to_front = squared_gap(cell.row, cell.column, obstacle.front.gate)
@@ -257,7 +286,8 @@ fn visit_of(label: Label, obstacles: [Obstacle]) -> Visit {
   last_cell = Cell { ..cell, column: label.last_column() }
   if nearer_side(cell, obstacle) is some(side)
       and nearer_side(last_cell, obstacle) == side
-      and agrees_along(label, obstacle, side) {
+      and agrees_along(label, obstacle, side)
+      and agrees_at_mouths(label, obstacle, side) {
     if obstacle.kind.is_one_way and side is :back {
       fail Problem { cell, mistake: :wrong_end(label.text, obstacle.description()) }
     }
@@ -404,9 +434,7 @@ pub fn read(sheet: Sheet) -> Course {
     every label in sheet.labels {
       every number in label.numbers {
         visit = result.visits[number - 1]
-        every column in label.start.column..label.start.column + label.text.size {
-          not is_nearer_way_out(label, column, result.obstacles[visit.obstacle], visit.side)
-        }
+        not is_nearer_way_out(label, result.obstacles[visit.obstacle], visit.side)
       }
     }
   }

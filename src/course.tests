@@ -75,6 +75,12 @@ test "a number at a mouth is clear, even if it's beside the tunnel's other arm t
   expect entries("ooo\no o\no\no\n1") == [(0, 0, 16)]
 }
 
+// The two maps are mirror images. In each, only one end of the number is nearer to the way out.
+test "either end of a number that's beside both mouths can make it unclear" {
+  (text, place) = each(("o 1,2\noo", "line 1, column 3"), ("1,2 o\n   oo", "line 1, column 1"))
+  expect messages(text)[0].starts_with("{place}: 1,2 doesn't show which side of the tunnel")
+}
+
 test "a number that's short of halfway along a ramp is clear" {
   expect entries("    1\n##########") == [(0, -2, 4)]
   expect entries("     1\n##########") == [(0, 20, 4)]
