@@ -912,6 +912,14 @@ test "a number that's equally near both mouths goes by where the dog lines up" {
     """
 }
 
+test "every command refuses a tunnel that bends just after a ramp" with scenarios {
+  stderr = "agility: line 2, column 4: a tunnel has to run straight under the ramp and out on the other side\n"
+  with_tool(() => {
+    expect run_command(each(every_command), input: "   o\n   o\n######\n   oooooo 1\n")
+      == CommandResult { exit_code: 1, stderr }
+  })
+}
+
 test "every mistake of a stage is printed, in reading order" with scenarios {
   stderr = """
     agility: line 1, column 3: 2 could belong to the jump at line 1, column 1 or the jump at line 1, column 5
