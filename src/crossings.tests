@@ -146,6 +146,14 @@ fn plain_steps(tunnel: [Cell], ramps: [List<Cell>]) -> List<(Cell, Cell)>? {
   if left.is_empty() { steps.sorted() } else { none }
 }
 
+// Returns each end of a tunnel that has a ramp's character straight ahead, in reading order.
+fn plain_dead_ends(steps: [(Cell, Cell)], ramps: [List<Cell>]) -> List<Cell> {
+  steps
+    .filter(((end, _)) => steps.count(step => step.0 == end) == 1)
+    .filter(((end, inner)) => ramps.join([]).any(faced => is_between(inner, end, faced)))
+    .map(((end, _)) => end)
+}
+
 const headings: [(Int, Int); 8] = [
   (0, 1),
   (1, 1),
@@ -198,7 +206,13 @@ fn expect_plain_tunnels(tunnel: [Cell], ramps: [List<Cell>]) {
     return
   }
 
-  found = recognize(symbols)
+  dead_ends = plain_dead_ends(expected, ramps)
+  found = recognize(symbols) catch BadMap(bad) {
+    expect bad.problems.map(problem => problem.cell) == dead_ends.map(end => some(end))
+    return
+  }
+
+  expect dead_ends == []
   expect found.map(obstacle => obstacle.top_left()).is_sorted()
   expect found.filter(obstacle => obstacle.kind is :ramp).map(ramp => ramp.track).sorted()
     == ramps.sorted()
@@ -231,14 +245,15 @@ test "scraps of tunnel are joined just where the rule says, and keep their own e
 }
 
 test "the scraps often make a sound crossing, and often have to be refused" {
-  var rng = random.new(1), joined = 0, refused = 0
+  var rng = random.new(1), joined = 0, cut = 0, refused = 0
   for _ in 0..1000 {
     (tunnel, ramps) = scribble(edit rng)
     match plain_steps(tunnel, ramps) {
+      some(steps) if plain_dead_ends(steps, ramps).size > 0 => cut += 1
       some(steps) => if steps.any(step => not tunnel.has(step.0)) { joined += 1 }
       none => refused += 1
     }
   }
 
-  expect joined > 50 and refused > 50
+  expect joined > 50 and cut > 50 and refused > 50
 }

@@ -108,6 +108,22 @@ spec fn has_letter_in_front(obstacle: Obstacle, symbols: Map<Cell, Symbol>) -> B
     or runs_from_letter(obstacle.front, obstacle.back, obstacle, symbols)
 }
 
+// Straight ahead of this mouth is a character of a ramp.
+spec fn faces_ramp(mouth: Entrance, obstacles: [Obstacle]) -> Bool {
+  any ramp in obstacles {
+    ramp.kind is :ramp and any cell in ramp.cells { cell.center() == mouth.gate }
+  }
+}
+
+// A tunnel that heads into a ramp comes out on the other side, and doesn't end there.
+spec fn are_tunnels_whole(obstacles: [Obstacle]) -> Bool {
+  every tunnel in obstacles {
+    if tunnel.kind is :tunnel {
+      not faces_ramp(tunnel.front, obstacles) and not faces_ramp(tunnel.back, obstacles)
+    }
+  }
+}
+
 // A tunnel passes under a ramp's character, between two of its own.
 type Crossing { under: Cell, mouths: List<Cell> }
 
@@ -123,6 +139,8 @@ pub fn recognize(symbols: Map<Cell, Symbol>) -> List<Obstacle> {
   claim if succeeds {
     every obstacle in result { has_letter_in_front(obstacle, symbols) }
   }
+
+  claim if succeeds { are_tunnels_whole(result) }
 
   var layout = Layout { symbols, strokes: strokes_of(symbols) }
   var found = List<(Cell, Obstacle)>(), problems = List<Problem>(), seen = Set<Cell>()
