@@ -63,6 +63,8 @@ These answers are ours, so please check them.
   of another obstacle cuts a shape in two. Two slanted shapes can also cross between characters.
 - A crossing is `o#o` in a straight line, where the `#` is neither end of its ramp, and each `o` is
   alone or is a mouth that faces a character of that ramp next to it. The ramp has to be straight.
+- Each mouth that's left facing a ramp is a mistake in the shapes, even at the ramp's end. A ramp or a
+  tunnel that has a mistake in its own shape is reported just for that.
 - A tunnel whose two mouths meet under a ramp is refused as a closed ring.
 - A crossing's `#` is the ramp's, so a number beside it is beside the ramp. But it counts in the
   tunnel's length, and when a number's place is counted along the tunnel.

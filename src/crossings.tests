@@ -34,15 +34,36 @@ test "a tunnel may pass under more than once" {
   expect sizes(" o\n###\n o\n o\n###\n o") == [(:tunnel, 4, 6), (:ramp, 3, 3), (:ramp, 3, 3)]
 }
 
-test "a tunnel is still cut by a ramp's end, by a ramp that it doesn't face, and by anything else" {
-  text = each(
-    "o\no\n###\no\no",
-    " o\n o\n####\n oo",
-    "  o\n o\n ###\n   o\n   o",
-    " o\n o\nxxx\n o\n o",
-    " o\n o\nS==\n o\n o",
-    " o\n o\n---\n o\n o",
+const not_straight_under = "a tunnel has to run straight under the ramp and out on the other side"
+
+test "each mouth that's left facing a ramp is refused, though its tunnel has no number" {
+  (text, places) = each(
+    ("o\no\n###\no\no", "2, column 1; 4, column 1"),
+    (" o\n o\n####\n oo", "2, column 2"),
+    ("  o\n o\n ###\n   o\n   o", "4, column 4"),
+    ("##ooo##", "1, column 3; 1, column 5"),
+    ("o\n o\n  ###", "2, column 2"),
+    (" o\n###\n o\n###", "3, column 2"),
   )
+  expect messages(text)
+    == places.split_text("; ").map(place => "line {place}: {not_straight_under}")
+}
+
+test "a mouth that faces a ramp is reported with the other mistakes in the shapes" {
+  expect messages("x   oo##   S   7") == [
+    "line 1, column 1: a weave needs two characters, to show which way it runs",
+    "line 1, column 6: {not_straight_under}",
+    "line 1, column 12: a seesaw needs two characters, to show which way it runs",
+  ]
+}
+
+test "a tunnel isn't blamed for a ramp that's badly drawn" {
+  expect messages(" o\n o\n###\n o #\n o")
+    == ["line 3, column 3: a ramp bends here, but has to be straight"]
+}
+
+test "a tunnel is cut in two by a ramp that neither piece faces, and by anything else" {
+  text = each("oo\n####\n oo", " o\n o\nxxx\n o\n o", " o\n o\nS==\n o\n o", " o\n o\n---\n o\n o")
   expect sizes(text).filter(found => found.0 is :tunnel) == [(:tunnel, 2, 2), (:tunnel, 2, 2)]
 }
 

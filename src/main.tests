@@ -920,6 +920,37 @@ test "every command refuses a tunnel that bends just after a ramp" with scenario
   })
 }
 
+test "two tunnels can lie along a ramp, and one can slant under it between its characters" {
+  map = """
+    1 ooooo
+        #########         2
+          ooooo            o    #
+                            o  #
+                             o#
+                             #o
+                            #  o
+                           #    o
+    """
+  expect printed(map) == """
+    1: 1 ooooo.......>
+    2:     #########  .......2
+    3:       ooooo            o    #
+    4:                         o  #
+    5:                          o#
+    6:                          #o
+    7:                         #  o
+    8:                        #    o
+
+    No  Obstacle      From  To next  Turns on the way
+     1  tunnel 2.5 m  W       8.4 m  right 63°
+     2  tunnel 6.7 m  NW     finish
+
+    Length: 17.6 m
+    Traps: none
+
+    """
+}
+
 test "every mistake of a stage is printed, in reading order" with scenarios {
   stderr = """
     agility: line 1, column 3: 2 could belong to the jump at line 1, column 1 or the jump at line 1, column 5

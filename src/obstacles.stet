@@ -108,20 +108,17 @@ spec fn has_letter_in_front(obstacle: Obstacle, symbols: Map<Cell, Symbol>) -> B
     or runs_from_letter(obstacle.front, obstacle.back, obstacle, symbols)
 }
 
-// Straight ahead of this mouth is a character of a ramp.
-spec fn faces_ramp(mouth: Entrance, obstacles: [Obstacle]) -> Bool {
+spec fn is_on_ramp(point: Point, obstacles: [Obstacle]) -> Bool {
   any ramp in obstacles {
-    ramp.kind is :ramp and any cell in ramp.cells { cell.center() == mouth.gate }
+    ramp.kind is :ramp and any cell in ramp.cells { cell.center() == point }
   }
 }
 
 // A tunnel that heads into a ramp comes out on the other side, and doesn't end there.
-spec fn are_tunnels_whole(obstacles: [Obstacle]) -> Bool {
-  every tunnel in obstacles {
-    if tunnel.kind is :tunnel {
-      not faces_ramp(tunnel.front, obstacles) and not faces_ramp(tunnel.back, obstacles)
-    }
-  }
+spec fn is_whole(obstacle: Obstacle, obstacles: [Obstacle]) -> Bool {
+  obstacle.kind is not :tunnel
+    or not is_on_ramp(obstacle.front.gate, obstacles)
+      and not is_on_ramp(obstacle.back.gate, obstacles)
 }
 
 // A tunnel passes under a ramp's character, between two of its own.
@@ -140,7 +137,9 @@ pub fn recognize(symbols: Map<Cell, Symbol>) -> List<Obstacle> {
     every obstacle in result { has_letter_in_front(obstacle, symbols) }
   }
 
-  claim if succeeds { are_tunnels_whole(result) }
+  claim if succeeds {
+    every obstacle in result { is_whole(obstacle, result) }
+  }
 
   var layout = Layout { symbols, strokes: strokes_of(symbols) }
   var found = List<(Cell, Obstacle)>(), problems = List<Problem>(), seen = Set<Cell>()
@@ -163,9 +162,41 @@ pub fn recognize(symbols: Map<Cell, Symbol>) -> List<Obstacle> {
     found.push((start, obstacle))
   }
 
-  fail_if_any(problems)
   found.sort_by(((start, _)) => start)
-  found.map(((_, obstacle)) => obstacle)
+  obstacles = found.map(((_, obstacle)) => obstacle)
+  fail_if_any(problems + cut_tunnels(obstacles))
+  obstacles
+}
+
+// Reports each mouth of a tunnel that has a ramp straight ahead.
+fn cut_tunnels(obstacles: [Obstacle]) -> List<Problem> {
+  claim result.is_empty() == every obstacle in obstacles { is_whole(obstacle, obstacles) }
+
+  ramps = ramp_centers(obstacles)
+  var problems = List<Problem>()
+  for done, tunnel in obstacles {
+    invariant problems.is_empty() == every at in 0..done { is_whole(obstacles[at], obstacles) }
+
+    if tunnel.kind is not :tunnel { continue }
+    for side in [Side.front, Side.back] {
+      if ramps.has(tunnel.entrance(side).gate) {
+        problems.push(Problem { cell: tunnel.cell_at(side), mistake: :cut_by_ramp })
+      }
+    }
+  }
+
+  problems
+}
+
+fn ramp_centers(obstacles: [Obstacle]) -> Set<Point> {
+  claim every point: Point { result.has(point) == is_on_ramp(point, obstacles) }
+
+  var centers = Set<Point>()
+  for ramp in obstacles {
+    if ramp.kind is :ramp { centers.extend(ramp.cells.map(cell => cell.center())) }
+  }
+
+  centers
 }
 
 // Returns the symbols with each letter replaced by the one that it stands in for, so that a shape

@@ -8,6 +8,7 @@ pub type Mistake =
   | bad_number(Text)
   | fork(kind: Text?)
   | two_crossings
+  | cut_by_ramp
   | ring(kind: Text?)
   | too_short(kind: Text?)
   | bent(kind: Text?)
@@ -60,6 +61,7 @@ fn explain(mistake: Mistake) -> Text {
     :bad_number(text) => "'{text}' isn't an obstacle's number, such as 3, or a list, such as 3,7"
     :fork(kind) => "a {kind else "tunnel or a ramp"} forks here; draw it one character thick"
     :two_crossings => "{explain(:fork(none))}, with no character in two crossings"
+    :cut_by_ramp => "a tunnel has to run straight under the ramp and out on the other side"
     :ring(kind) => "this {kind else "shape"} is a closed ring, with no way in"
     :too_short(kind) => {
       "a {kind else "tunnel or a ramp"} needs two characters, to show which way it runs"

@@ -14,7 +14,7 @@ test "there's no gap between the characters of a slanted shape" {
 }
 
 test "an entrance is shut by an obstacle in front of it, or across its corner" {
-  found = shapes(each("ooo#\n   #", "o\n o|"))
+  found = shapes(each("ooox\n   x", "o\n o|"))
   expect Ring(found).is_open(found[0].front, 0)
   expect not Ring(found).is_open(found[0].back, 0)
 }
