@@ -332,6 +332,63 @@ test "a bar whose middle is a trap is measured and marked there, though its end 
     """
 }
 
+test "a slanted mouth that a ramp touches on one side is a trap" {
+  map = """
+              ######
+    1 |       o
+               o
+                o
+
+    2 |
+    """
+  expect printed(map) == """
+    1:          !######
+    2: 1 |.      o
+    3:    .       o
+    4:   v         o
+    5:   .
+    6: 2.|
+
+    No  Obstacle  From  To next  Turns on the way
+     1  jump      W       5.1 m  right 104°, left 104°
+     2  jump      W      finish
+
+    Length: 5.1 m
+    Traps:
+      after 1: the tunnel at line 2, column 11, 3.8 m ahead
+      after 1: the ramp at line 1, column 11, 3.9 m ahead
+
+    """
+}
+
+test "a slanted mouth that has a character on each side is no trap" {
+  map = """
+              ######
+    1 |      xo
+             x o
+                o
+
+    2 |
+    """
+  expect printed(map) == """
+    1:          !######
+    2: 1 |.     xo
+    3:    .     x o
+    4:   v         o
+    5:   .
+    6: 2.|
+
+    No  Obstacle  From  To next  Turns on the way
+     1  jump      W       5.1 m  right 104°, left 104°
+     2  jump      W      finish
+
+    Length: 5.1 m
+    Traps:
+      after 1: the ramp at line 1, column 11, 3.9 m ahead
+
+    """
+}
+
 test "a long jump's far end is a trap, and a seesaw's isn't" {
   map = """
     1 |       =======S
