@@ -84,14 +84,16 @@ fn is_tempting(obstacles: [Obstacle], way_out: Entrance, owner: Int, entrance: E
   toward = bearing(way_out.point, entrance.point)
   if swing(bearing(way_out.point, way_out.gate), toward).abs() > 30 * degree { return false }
   if swing(toward, bearing(entrance.gate, entrance.point)).abs() >= 90 * degree { return false }
+  var touching = 0
   for at, obstacle in obstacles {
     for cell in obstacle.cells {
       if touches(way_out.gate, entrance.gate, cell) { return false }
-      if at != owner and touches(entrance.gate, entrance.point, cell) { return false }
+      if at != owner and touches(entrance.gate, entrance.point, cell) { touching += 1 }
     }
   }
 
-  true
+  // One that's straight in front has hidden the gate, so these are at the sides of a slanted end.
+  if obstacles[owner].kind is :jump | :tyre | :wall { touching == 0 } else { touching < 2 }
 }
 
 // Returns the place where this side of `obstacles[owner]` tempts the dog, as rule 6 has it.

@@ -30,6 +30,29 @@ pub spec fn is_unblocked(entrance: Entrance, owner: Int, obstacles: [Obstacle]) 
   }
 }
 
+// An obstacle touches the step into this entrance from the side: from the left of a dog that's
+// coming out if `hand` is -1, and from its right if it's 1.
+spec fn is_touched(entrance: Entrance, hand: Int, obstacles: [Obstacle]) -> Bool {
+  any obstacle in obstacles {
+    any cell in obstacle.cells {
+      touches(entrance.gate, entrance.point, cell) and hand * offside(entrance, cell) > 0
+    }
+  }
+}
+
+spec fn offside(entrance: Entrance, cell: Cell) -> Int {
+  opaque
+
+  (point, gate) = (entrance.point, entrance.gate)
+  (gate.x - point.x) * (4 * cell.row - point.y) - (gate.y - point.y) * (2 * cell.column - point.x)
+}
+
+// Nothing is straight in front of this end of a chain, and at least one of its sides is free.
+pub spec fn has_opening(end: Entrance, obstacles: [Obstacle]) -> Bool {
+  misses_all(end.gate, end.gate, obstacles)
+    and not (is_touched(end, -1, obstacles) and is_touched(end, 1, obstacles))
+}
+
 pub fn Ring.new(obstacles: [Obstacle]) -> Ring {
   claim result.obstacles == obstacles
 

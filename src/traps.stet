@@ -2,7 +2,7 @@
 import ./course { Visit }
 import ./geometry { Point, distance_squared, meters }
 import ./obstacles { Entrance, Obstacle, Side }
-import ./ring { Ring, is_unblocked, misses_all }
+import ./ring { Ring, has_opening, is_unblocked, misses_all }
 
 // `visit` is the one that the dog would make by mistake. `lure` is the place that tempts it, which
 // is that visit's entrance or one character of its bar, and `meters` is how far off that is.
@@ -30,8 +30,13 @@ spec fn lies_ahead(way_out: Entrance, entrance: Entrance) -> Bool {
 
 // This entrance of `obstacles[owner]` lies ahead, nothing shuts it, and no obstacle hides it.
 spec fn tempts(entrance: Entrance, owner: Int, obstacles: [Obstacle], way_out: Entrance) -> Bool {
+  is_end = obstacles.get(owner) is some(obstacle) and obstacle.kind is not :jump | :tyre | :wall
   lies_ahead(way_out, entrance)
-    and is_unblocked(entrance, owner, obstacles)
+    and (if is_end {
+      has_opening(entrance, obstacles)
+    } else {
+      is_unblocked(entrance, owner, obstacles)
+    })
     and misses_all(way_out.gate, entrance.gate, obstacles)
 }
 

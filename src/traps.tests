@@ -1,5 +1,5 @@
-import ./geometry { Point }
-import ./sheet
+import ./geometry { Cell, Point }
+import ./sheet { Symbol }
 
 // Returns the traps after number 1, each as its kind and its distance.
 fn traps(text: Str) -> List<(obstacles.Kind, F64)> {
@@ -83,6 +83,32 @@ test "no part of the right side is a trap, and nor is the side of a tunnel or a 
 test "a slanted bar that's seen edge on hides its own characters" {
   expect traps_below("\n\n  /") == [(:jump, 10.0.sqrt())]
   expect traps_below("\n   /\n  /") == []
+}
+
+// The end is at the origin, and the dog is two cells beyond its gate, looking straight at it.
+test "a slanted end is a trap unless it has a character in front, or one on each side" {
+  symbol = each(Symbol.tunnel, Symbol.ramp, Symbol.weave, Symbol.seesaw, Symbol.long_jump)
+  (rows, columns) = each((-1, -1), (-1, 1), (1, -1), (1, 1))
+  (in_front, on_one_side, on_the_other) = (each(false, true), each(false, true), each(false, true))
+  end = Cell { row: 0, column: 0 }
+  var symbols = Map.of_pairs([
+    (end, symbol),
+    (end.shifted(-rows, -columns), if symbol is :seesaw | :long_jump { :plank } else { symbol }),
+  ])
+
+  if in_front { symbols[end.shifted(rows, columns)] = :level_bar }
+  if on_one_side { symbols[end.shifted(rows, 0)] = :upright_bar }
+  if on_the_other { symbols[end.shifted(0, columns)] = :level_bar }
+
+  found = obstacles.recognize(symbols)
+  way_out = Entrance {
+    point: end.shifted(4 * rows, 4 * columns).center(),
+    gate: end.shifted(3 * rows, 3 * columns).center(),
+  }
+
+  listed = ahead_of(Ring(found), found, way_out, next: Visit { obstacle: found.size, side: :front })
+  expect listed.any(trap => found[trap.visit.obstacle].cells.has(end))
+    == not (in_front or on_one_side and on_the_other)
 }
 
 type Offset = Int where -40 <= it <= 40
