@@ -30,27 +30,17 @@ pub spec fn is_unblocked(entrance: Entrance, owner: Int, obstacles: [Obstacle]) 
   }
 }
 
-// An obstacle touches the step into this entrance from the side: from the left of a dog that's
-// coming out if `hand` is -1, and from its right if it's 1.
-spec fn is_touched(entrance: Entrance, hand: Int, obstacles: [Obstacle]) -> Bool {
-  any obstacle in obstacles {
-    any cell in obstacle.cells {
-      touches(entrance.gate, entrance.point, cell) and hand * offside(entrance, cell) > 0
-    }
-  }
-}
-
-spec fn offside(entrance: Entrance, cell: Cell) -> Int {
-  opaque
-
-  (point, gate) = (entrance.point, entrance.gate)
-  (gate.x - point.x) * (4 * cell.row - point.y) - (gate.y - point.y) * (2 * cell.column - point.x)
+// A slanted end is a corner where four cells meet: its own, its gate's and one on each side. This
+// is the middle of one of those two. For an end that isn't slanted, it's the gate or its own cell.
+spec fn is_side_of(side: Point, end: Entrance) -> Bool {
+  side.x == end.gate.x and side.y + end.gate.y == 2 * end.point.y
+    or side.y == end.gate.y and side.x + end.gate.x == 2 * end.point.x
 }
 
 // Nothing is straight in front of this end of a chain, and at least one of its sides is free.
 pub spec fn has_opening(end: Entrance, obstacles: [Obstacle]) -> Bool {
   misses_all(end.gate, end.gate, obstacles)
-    and not (is_touched(end, -1, obstacles) and is_touched(end, 1, obstacles))
+    and any side: Point { is_side_of(side, end) and misses_all(side, side, obstacles) }
 }
 
 pub fn Ring.new(obstacles: [Obstacle]) -> Ring {
@@ -97,4 +87,15 @@ pub fn Ring.is_open(self, entrance: Entrance, at: Size) -> Bool {
       entrance.point,
       cell => @owners.get(cell) is some(owner) and owner != at,
     )
+}
+
+// Whether a dog sees a way into this end of a chain. That takes less than `is_open` does, since a
+// slanted end can be touched on one side.
+pub fn Ring.looks_open(self, end: Entrance) -> Bool {
+  claim result == has_opening(end, @obstacles)
+
+  inside = end.point.minus(end.outward())
+  (one_side, other_side) = (Point { ..end.gate, y: inside.y }, Point { ..end.gate, x: inside.x })
+  @is_clear(end.gate, end.gate)
+    and (@is_clear(one_side, one_side) or @is_clear(other_side, other_side))
 }

@@ -1,7 +1,7 @@
 // Finds the wrong entrances that a dog sees straight ahead as it leaves an obstacle.
 import ./course { Visit }
 import ./geometry { Point, distance_squared, meters }
-import ./obstacles { Entrance, Obstacle, Side }
+import ./obstacles { Entrance, Kind, Obstacle, Side }
 import ./ring { Ring, has_opening, is_unblocked, misses_all }
 
 // `visit` is the one that the dog would make by mistake. `lure` is the place that tempts it, which
@@ -140,11 +140,13 @@ fn is_ahead(way_out: Entrance, entrance: Entrance) -> Bool {
     and entrance.outward().dot(offset) < 0
 }
 
-fn is_tempting(ring: Ring, way_out: Entrance, entrance: Entrance, owner: Size) -> Bool {
-  claim result == tempts(entrance, owner, ring.obstacles, way_out)
+fn is_tempting(ring: Ring, way_out: Entrance, entrance: Entrance, owner: Size, kind: Kind) -> Bool {
+  claim if owner < ring.obstacles.size and ring.obstacles[owner].kind == kind {
+    result == tempts(entrance, owner, ring.obstacles, way_out)
+  }
 
   is_ahead(way_out, entrance)
-    and ring.is_open(entrance, owner)
+    and (if kind.is_bar { ring.is_open(entrance, owner) } else { ring.looks_open(entrance) })
     and ring.is_clear(way_out.gate, entrance.gate)
 }
 
@@ -162,12 +164,14 @@ fn find_lure(ring: Ring, obstacles: [Obstacle], way_out: Entrance, visit: Visit)
   // A seesaw's far end is up in the air.
   if obstacle.kind is :seesaw and visit.side is :back { return none }
   middle = obstacle.entrance(visit.side)
-  if is_tempting(ring, way_out, middle, visit.obstacle) { return middle }
+  if is_tempting(ring, way_out, middle, visit.obstacle, obstacle.kind) { return middle }
 
   // A tyre tempts the dog only at its `@`, which is the middle.
   if obstacle.kind is not :jump | :wall { return none }
   obstacle.cells
-    .filter(cell => is_tempting(ring, way_out, middle.moved_to(cell), visit.obstacle))
+    .filter(
+      cell => is_tempting(ring, way_out, middle.moved_to(cell), visit.obstacle, obstacle.kind)
+    )
     .min_by(cell => (farness(way_out, cell.center()), cell))
     .map(cell => middle.moved_to(cell))
 }

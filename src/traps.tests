@@ -35,7 +35,15 @@ test "what's behind the dog, or turned away from it, isn't a trap" {
 
 test "an entrance that another obstacle shuts isn't a trap, though its gate is in sight" {
   expect traps("1 |\n       o\n        o\n2 |") == [(:tunnel, 5.3125.sqrt())]
-  expect traps("1 |\n      -o\n        o\n2 |") == [(:jump, 5.0.sqrt())]
+  expect traps("1 |    -\n      -o\n        o\n2 |") == [(:jump, 5.0.sqrt())]
+}
+
+test "a character on just one side shuts a slanted bar, but not a slanted mouth" {
+  expect traps("1 |\n      -o\n        o\n2 |") == [(:jump, 5.0.sqrt()), (:tunnel, 5.3125.sqrt())]
+
+  // The weave touches the bar's middle, so the trap moves to one of its characters.
+  expect traps("1 |\n        /\n       /\n2 |") == [(:jump, 9.8125.sqrt())]
+  expect traps("1 |\n        /\n       /x\n        x\n2 |") == [(:jump, 10.0.sqrt())]
 }
 
 test "either end of a weave or a long jump is a trap, but only a seesaw's letter is" {
