@@ -1008,6 +1008,22 @@ test "two tunnels can lie along a ramp, and one can slant under it between its c
     """
 }
 
+test "every command refuses a seesaw that runs through a ramp" with scenarios {
+  input = """
+    1
+     S    #
+      =  #
+       =#
+       #=
+      #  =
+     #    =
+    """
+  stderr = "agility: line 4, column 4: a seesaw and a ramp cross here, so move them apart\n"
+  with_tool(() => {
+    expect run_command(each(every_command), input: input) == CommandResult { exit_code: 1, stderr }
+  })
+}
+
 test "every mistake of a stage is printed, in reading order" with scenarios {
   stderr = """
     agility: line 1, column 3: 2 could belong to the jump at line 1, column 1 or the jump at line 1, column 5
