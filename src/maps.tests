@@ -99,6 +99,14 @@ fn add_any_kind(edit canvas: Canvas, edit rng: random.Rng, middle: Cell) {
   }
 }
 
+// Draws two slanted obstacles of any kinds in an X, whose arms may or may not reach each other.
+fn add_slanted_pair(edit canvas: Canvas, edit rng: random.Rng, middle: Cell) {
+  words = ["xxxx", "S===", "===L", "####", "oooo", "????", "??@??", "??W??"]
+  canvas.write(words[rng.below(words.size)].replace("?", "\\"), middle, 1, 1)
+  other_middle = middle.shifted(rng.below(3) - 1, rng.below(7) - 3)
+  canvas.write(words[rng.below(words.size)].replace("?", "/"), other_middle, 1, -1)
+}
+
 // Leaves out whatever is off the canvas.
 fn Canvas.write(edit self, word: Str, middle: Cell, rows: Int, columns: Int) {
   for at, byte in word.bytes {
@@ -117,6 +125,9 @@ pub fn barred_map(seed: u32) -> Text { scattered_map(seed, add_bar) }
 
 // This has weaves, seesaws, long jumps, tyres, walls and tunnels under ramps, close together.
 pub fn mixed_map(seed: u32) -> Text { scattered_map(seed, add_any_kind) }
+
+// This has slanted obstacles that nearly cross, and tunnels that do cross ramps.
+pub fn slanted_map(seed: u32) -> Text { scattered_map(seed, add_slanted_pair) }
 
 // Scatters numbers and shapes over a small map, and keeps each that leaves it valid. Most of the
 // maps that it tries on the way have mistakes.

@@ -121,6 +121,32 @@ spec fn is_whole(obstacle: Obstacle, obstacles: [Obstacle]) -> Bool {
       and not is_on_ramp(obstacle.back.gate, obstacles)
 }
 
+// The obstacle slants from one character to the next through the middle of four, of which `first`
+// is the top left. A tunnel does so on its way under a ramp too.
+spec fn slants_through(obstacle: Obstacle, first: Cell) -> Bool {
+  line = if obstacle.kind is :tunnel { obstacle.track } else { obstacle.cells }
+  any at in 1..line.size {
+    (a, b) = (line[at - 1], line[at])
+    a.row != b.row
+      and a.column != b.column
+      and first.row == min(a.row, b.row)
+      and first.column == min(a.column, b.column)
+  }
+}
+
+// The two don't cross between characters, unless one is a tunnel and the other a ramp.
+spec fn are_apart(a: Obstacle, b: Obstacle) -> Bool {
+  a.kind is :tunnel and b.kind is :ramp
+    or a.kind is :ramp and b.kind is :tunnel
+    or every first: Cell { not (slants_through(a, first) and slants_through(b, first)) }
+}
+
+spec fn are_all_apart(obstacles: [Obstacle]) -> Bool {
+  every later in 0..obstacles.size {
+    every earlier in 0..later { are_apart(obstacles[earlier], obstacles[later]) }
+  }
+}
+
 // A tunnel passes under a ramp's character, between two of its own.
 type Crossing { under: Cell, mouths: List<Cell> }
 
@@ -140,6 +166,8 @@ pub fn recognize(symbols: Map<Cell, Symbol>) -> List<Obstacle> {
   claim if succeeds {
     every obstacle in result { is_whole(obstacle, result) }
   }
+
+  claim if succeeds { are_all_apart(result) }
 
   var layout = Layout { symbols, strokes: strokes_of(symbols) }
   var found = List<(Cell, Obstacle)>(), problems = List<Problem>(), seen = Set<Cell>()

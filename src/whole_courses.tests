@@ -85,6 +85,37 @@ fn expect_clear_path(text: Str, backwards: Bool = false) {
   }
 }
 
+fn pairs<T: Copy>(items: [T]) -> List<(T, T)> {
+  List.filled_by(items.size - 1, at => (items[at], items[at + 1]))
+}
+
+// As it takes one obstacle, the dog may graze a corner of another. But to get through that, a
+// stride has to end on one of its characters, or touch two that follow each other.
+fn runs_through(taken: Obstacle, other: Obstacle) -> Bool {
+  line = [taken.front.gate] + taken.track.map(cell => cell.center()) + [taken.back.gate]
+  body = if other.track.is_empty() { other.cells } else { other.track }
+  pairs(line).any(((a, b)) => {
+    body.any(cell => models.touches(b, b, cell))
+      or pairs(body)
+        .any(((cell, next)) => models.touches(a, b, cell) and models.touches(a, b, next))
+  })
+}
+
+test "the dog never runs through one obstacle while taking another, but for a tunnel and a ramp" (
+  seed: u32,
+) {
+  for text in [barred_map(seed), mixed_map(seed), maps.slanted_map(seed)] {
+    (numbered, _) = walked(text)
+    for visit in numbered.visits {
+      taken = numbered.obstacles[visit.obstacle]
+      for other in numbered.obstacles.filter(obstacle => obstacle != taken) {
+        expect (taken.kind, other.kind) is (:tunnel, :ramp) | (:ramp, :tunnel)
+          or not runs_through(taken, other)
+      }
+    }
+  }
+}
+
 test "each number's obstacle is taken in turn, from that number's side" (seed: u32) {
   (text, expected) = tidy_map(seed)
   (numbered, steps) = walked(text)
