@@ -28,6 +28,8 @@ These answers are ours, so please check them.
 11. A course that's walked backwards is as long as it is forwards, and so is each of its legs.
 12. If my number is beside both mouths of a tunnel, my dog is never sent in at the one that's farther
     from it. With `--reverse`, rule 1 has it come out where it would have gone in.
+13. My dog never runs through one obstacle while it's taking another, except where a tunnel runs
+    under a ramp.
 
 ## Other rules
 - Jumps are `- | / \`, tunnels are `o` and ramps are `#`. A column is 0.5 m and a line is 1 m.
@@ -60,11 +62,14 @@ These answers are ours, so please check them.
 - Traps are listed nearest first. A jump is named by its first character, whichever part tempts.
 - The numbers have to run from 1, with none missing or repeated.
 - Tunnels that touch are one shape, and so are ramps, and weaves. Except at a crossing, a character
-  of another obstacle cuts a shape in two. Two slanted shapes can also cross between characters.
+  of another obstacle cuts a shape in two.
+- Two obstacles that cross between characters are a mistake in the shapes, once for each place. A
+  tunnel's slanted step to or from the `#` that it runs under counts. Touching at a corner doesn't.
 - A crossing is `o#o` in a straight line, where the `#` is neither end of its ramp, and each `o` is
   alone or is a mouth that faces a character of that ramp next to it. The ramp has to be straight.
-- Each mouth that's left facing a ramp is a mistake in the shapes, even at the ramp's end. A ramp or a
-  tunnel that has a mistake in its own shape is reported just for that.
+- Each mouth that's left facing a ramp is a mistake in the shapes, even at the ramp's end.
+- A shape that has a mistake of its own isn't an obstacle yet, so nothing is reported for facing it
+  or for crossing it.
 - A tunnel whose two mouths meet under a ramp is refused as a closed ring.
 - A crossing's `#` is the ramp's, so a number beside it is beside the ramp. But it counts in the
   tunnel's length, and when a number's place is counted along the tunnel.

@@ -192,7 +192,7 @@ pub fn recognize(symbols: Map<Cell, Symbol>) -> List<Obstacle> {
 
   found.sort_by(((start, _)) => start)
   obstacles = found.map(((_, obstacle)) => obstacle)
-  fail_if_any(problems + cut_tunnels(obstacles))
+  fail_if_any(problems + cut_tunnels(obstacles) + clashes(obstacles))
   obstacles
 }
 
@@ -225,6 +225,76 @@ fn ramp_centers(obstacles: [Obstacle]) -> Set<Point> {
   }
 
   centers
+}
+
+// Reports each place where two obstacles cross between characters, which only slanted ones can do.
+fn clashes(obstacles: [Obstacle]) -> List<Problem> {
+  claim if result.is_empty() { are_all_apart(obstacles) }
+
+  var slants = Slants { kinds: Map() }, problems = List<Problem>()
+  for done, obstacle in obstacles {
+    invariant if problems.is_empty() { are_all_apart(obstacles[..done]) }
+    invariant every at in 0..done {
+      every cell: Cell {
+        if slants_through(obstacles[at], cell) { slants.has(cell, obstacles[at].kind) }
+      }
+    }
+
+    cells = obstacle.slants()
+    problems.extend(cells.filter_map(cell => slants.clash(cell, obstacle.kind)))
+    slants.add(cells, obstacle.kind)
+  }
+
+  problems
+}
+
+// The kinds of obstacle that slant through the middle of four characters, by the first of those.
+type Slants { kinds: Map<Cell, List<Kind>> }
+
+spec fn Slants.has(self, cell: Cell, kind: Kind) -> Bool {
+  @kinds.get(cell) is some(kinds) and kinds.has(kind)
+}
+
+fn Slants.add(edit self, cells: [Cell], kind: Kind) {
+  claim every cell: Cell, other: Kind {
+    if (old self).has(cell, other) or cells.has(cell) and other == kind { @has(cell, other) }
+  }
+
+  for done, cell in cells {
+    invariant every known: Cell, other: Kind {
+      if (old self).has(known, other) or cells[..done].has(known) and other == kind {
+        @has(known, other)
+      }
+    }
+
+    @kinds.get_or_insert(cell, []).push(kind)
+  }
+}
+
+fn Slants.clash(self, cell: Cell, kind: Kind) -> Problem? {
+  claim (result is none) == every other: Kind {
+    not @has(cell, other) or (other, kind) is (:tunnel, :ramp) | (:ramp, :tunnel)
+  }
+
+  kinds = try @kinds.get(cell)
+  other = try kinds.first_where(other => (other, kind) is not (:tunnel, :ramp) | (:ramp, :tunnel))
+  Problem { cell, mistake: :clash(other.title, kind.title) }
+}
+
+// Returns, for each slanted step along the obstacle, the first of the four characters round it.
+fn Obstacle.slants(self) -> List<Cell> {
+  claim every first: Cell { result.has(first) == slants_through(self, first) }
+
+  line = if @kind is :tunnel { @track } else { @cells }
+  var found = List<Cell>()
+  for at in 1..line.size {
+    (a, b) = (line[at - 1], line[at])
+    if a.row != b.row and a.column != b.column {
+      found.push(Cell { row: min(a.row, b.row), column: min(a.column, b.column) })
+    }
+  }
+
+  found
 }
 
 // Returns the symbols with each letter replaced by the one that it stands in for, so that a shape

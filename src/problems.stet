@@ -9,6 +9,7 @@ pub type Mistake =
   | fork(kind: Text?)
   | two_crossings
   | cut_by_ramp
+  | clash(kind: Text, other_kind: Text)
   | ring(kind: Text?)
   | too_short(kind: Text?)
   | bent(kind: Text?)
@@ -62,6 +63,7 @@ fn explain(mistake: Mistake) -> Text {
     :fork(kind) => "a {kind else "tunnel or a ramp"} forks here; draw it one character thick"
     :two_crossings => "{explain(:fork(none))}, with no character in two crossings"
     :cut_by_ramp => "a tunnel has to run straight under the ramp and out on the other side"
+    :clash(kind, other_kind) => "a {kind} and a {other_kind} cross here, so move them apart"
     :ring(kind) => "this {kind else "shape"} is a closed ring, with no way in"
     :too_short(kind) => {
       "a {kind else "tunnel or a ramp"} needs two characters, to show which way it runs"

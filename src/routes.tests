@@ -1,6 +1,7 @@
 import random
 import ./geometry { Cell }
 import ./models
+import ./problems { BadMap }
 import ./sheet { Symbol }
 
 // Returns the routes from the back of the map's first obstacle.
@@ -94,7 +95,17 @@ fn expect_plain_routes(seed: u32, most: Int) {
     symbols[Cell { row: rng.below(size), column: rng.below(size) }] = bars[rng.below(4)]
   }
 
-  found = obstacles.recognize(symbols)
+  // Bars that cross are refused, so one of their characters is stood upright. It fills the same
+  // cell.
+  found = obstacles.recognize(symbols) catch BadMap(bad) {
+    for problem in bad.problems {
+      expect problem.mistake is :clash(_, _)
+      symbols[problem.cell else panic("a crossing has a place")] = :upright_bar
+    }
+
+    obstacles.recognize(symbols)
+  }
+
   ring = Ring(found)
   open = found
     .flat_map(obstacle => [obstacle.front, obstacle.back])
@@ -147,3 +158,8 @@ test "to every point behind a bar, the shorter way round is taken, or both if th
 // With this seed both ways begin with two left turns of 90°, and one of them makes its second
 // sooner.
 test "the way that turns left sooner is the left one" { expect_plain_routes(2636136141, most: 35) }
+
+// With this seed two of the scattered bars cross.
+test "bars that cross don't stop the search for routes being tried" {
+  expect_plain_routes(3783283122, most: 35)
+}
