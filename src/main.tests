@@ -389,6 +389,49 @@ test "a slanted mouth that has a character on each side is no trap" {
     """
 }
 
+test "two turns to one side are one, if the bend between them is too slight to show" {
+  map = """
+                                           |
+                                           |
+                                         2 |
+                                           |
+                         ##
+
+
+
+
+
+    \\
+     \\ 1
+      \\
+    """
+  expect printed(map) == """
+     1:                                         |
+     2:                                         |
+     3:                                   ....2.|
+     4:                              .....      |
+     5:                       ##.....
+     6:                    .....
+     7:               ....>
+     8:         ......
+     9:    .....
+    10: ...
+    11: .\\
+    12: ..\\ 1
+    13:    \\
+
+    No  Obstacle  From  To next  Turns on the way
+     1  jump      NE     24.5 m  right 207°
+     2  jump      W      finish
+
+    Length: 24.5 m
+    Traps: none
+
+    """
+  expect listing(printed(map, mirror: true))[0][4] == "left 207°"
+  expect listing(printed(map, reverse: true))[0][4] == "left 207°"
+}
+
 test "a long jump's far end is a trap, and a seesaw's isn't" {
   map = """
     1 |       =======S
