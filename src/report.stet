@@ -22,12 +22,15 @@ fn meters_text(meters: F64) -> Text { "{((meters * 10.0).round() / 10.0).to_fixe
 
 fn turn_text(turn: Turn) -> Text { "{turn.hand.name} {turn.degrees()}°" }
 
-fn turns_text(leg: Leg) -> Text {
-  var choices = leg.routes.map(route => {
-    felt = route.turns.filter(turn => turn.degrees() > 0)
-    if felt.is_empty() { "straight" } else { felt.map(turn_text).join(", ") }
-  })
+fn way_text(shown: [Turn]) -> Text {
+  // A way never shows two turns in a row to the same side.
+  proved require every at in 1..shown.size { shown[at - 1].hand != shown[at].hand }
 
+  if shown.is_empty() { "straight" } else { shown.map(turn_text).join(", ") }
+}
+
+fn turns_text(leg: Leg) -> Text {
+  var choices = leg.routes.map(route => way_text(route.turns.filter(turn => turn.degrees() > 0)))
   choices.dedup()
   choices.join(" OR ")
 }

@@ -1,6 +1,8 @@
+import random
 import ./maps
 import ./models
 import ./obstacles { Entrance, Obstacle, Side }
+import ./walk { Route }
 
 fn described(text: Str) -> Text {
   (numbered, steps) = maps.walked(text)
@@ -140,8 +142,42 @@ fn plain_hand(swing: Int) -> Str {
 
 fn plain_turns(line: [Point]) -> Text {
   runs = models.swings(line).chunks_by(swing => plain_hand(swing)).map(run => copy run)
-  words = runs.filter_map(run => plain_turn(plain_hand(run[0]), run.sum()))
+  var sums = List<(Text, Int)>()
+  for run in runs {
+    hand = plain_hand(run[0])
+    if plain_turn(hand, run.sum()) is none { continue }
+    if sums.last()?.0 != hand { sums.push((hand, 0)) }
+    sums[sums.size - 1].1 += run.sum()
+  }
+
+  words = sums.filter_map(((hand, angle)) => plain_turn(hand, angle))
   if words.is_empty() { "straight" } else { words.join(", ") }
+}
+
+// Each stride is about 100 m long. Most head within a degree of the last, and the rest anywhere.
+fn wavering_line(seed: u32) -> List<Point> {
+  var rng = random.new(seed), stride = Point { x: 400, y: 0 }
+  var line: List<Point> = [Point { x: 0, y: 0 }]
+  for _ in 0..=rng.below(12) {
+    spread = if rng.below(3) == 0 { 400 } else { 4 }
+    stride = stride.plus(Point {
+      x: rng.below(2 * spread + 1) - spread,
+      y: rng.below(2 * spread + 1) - spread,
+    })
+
+    line.push(line[line.size - 1].plus(stride))
+  }
+
+  line
+}
+
+test "a way with slight bends among its turns is printed as the plain one" (seed: u32) {
+  line = wavering_line(seed)
+  leg = Leg { routes: [Route { line, turns: turns.along(line) }], meters: 0.0, traps: [] }
+  expect turns_text(leg) == plain_turns(line)
+
+  hands = turns_text(leg).split_text(", ").map(turn => turn.cut(' ').0)
+  expect hands.chunks_by(hand => hand).size == hands.size
 }
 
 fn plain_from(way_in: Entrance) -> Str {
