@@ -30,6 +30,7 @@ These answers are ours, so please check them.
     from it. With `--reverse`, rule 1 has it come out where it would have gone in.
 13. My dog never runs through one obstacle while it's taking another, except where a tunnel runs
     under a ramp.
+14. A way never shows two turns in a row to the same side.
 
 ## Other rules
 - Jumps are `- | / \`, tunnels are `o` and ramps are `#`. A column is 0.5 m and a line is 1 m.
@@ -83,8 +84,10 @@ These answers are ours, so please check them.
   found afresh, as the dog now runs, and traps are listed in the order of that run.
 - Equally short ways are printed with `OR`: the leftmost and the rightmost. Two ways are equal if
   they differ by no more than a nanometre. If both have the same turns, those are printed once.
-- Bends to the same side add up to one turn. A tunnel shows only what all its bends add up to.
-  Turning straight back, as between the visits in `1 | 2`, is called `about`.
+- Bends to the same side add up to one turn. A turn that rounds to 0° is left out. Then neighbouring
+  turns to the same side are added up, and each sum is rounded once.
+- A tunnel shows only what all its bends add up to. Turning straight back, as between the visits in
+  `1 | 2`, is called `about`.
 - The length runs from the first obstacle's entrance to the last one's exit. It's rounded once, so
   it can differ a little from the sum of the rows. There are no traps after the last obstacle.
 - Mistakes are placed in the map as it was typed. With `--mirror`, traps are placed in the mirrored

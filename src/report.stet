@@ -30,7 +30,7 @@ fn way_text(shown: [Turn]) -> Text {
 }
 
 fn turns_text(leg: Leg) -> Text {
-  var choices = leg.routes.map(route => way_text(route.turns.filter(turn => turn.degrees() > 0)))
+  var choices = leg.routes.map(route => way_text(turns.felt(route.turns)))
   choices.dedup()
   choices.join(" OR ")
 }

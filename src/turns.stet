@@ -65,9 +65,25 @@ pub fn along(line: [Point]) -> List<Turn> {
     }
   }
 
-  bends
-    .chunks_by(bend => bend.hand)
-    .map(run => Turn { hand: run[0].hand, angle: run.sum(bend => bend.angle) })
+  added_up(bends)
+}
+
+// Leaves out the turns that round to 0°. Those on either side of one may then make a single turn.
+pub fn felt(turns: [Turn]) -> List<Turn> { added_up(turns.filter(made => made.degrees() > 0)) }
+
+fn added_up(bends: [Turn]) -> List<Turn> {
+  claim every at in 1..result.size { result[at - 1].hand != result[at].hand }
+
+  var sums = List<Turn>()
+  for bend in bends {
+    if sums.last()?.hand == bend.hand {
+      sums[sums.size - 1].angle += bend.angle
+    } else {
+      sums.push(bend)
+    }
+  }
+
+  sums
 }
 
 // Returns what a tunnel's bends add up to. One at a time, they'd mostly be the steps that any curve

@@ -23,3 +23,18 @@ test "bends to one side add up, and an S has two turns" {
   expect overall(line([(0, 0), (4, 0), (8, 4), (12, 4), (12, 0)]))
     == Turn { hand: :left, angle: 90 * degree }
 }
+
+// Takes each angle in tenths of a degree, and returns those that are felt in whole degrees.
+fn felt_of(tenths: [(Hand, Int)]) -> List<(Hand, Int)> {
+  felt(tenths.map(((hand, angle)) => Turn { hand, angle: angle * degree / 10 }))
+    .map(made => (made.hand, made.degrees()))
+}
+
+test "a turn that rounds to 0° is left out, and then each sum is rounded once" {
+  expect felt_of([(:right, 104), (:left, 4), (:right, 104)]) == [(:right, 21)]
+  expect felt_of([(:right, 104), (:left, 5), (:right, 104)])
+    == [(:right, 10), (:left, 1), (:right, 10)]
+  expect felt_of([(:right, 4), (:left, 4), (:right, 4)]) == []
+  expect felt_of([(:right, 103), (:left, 4), (:right, 4), (:left, 900)])
+    == [(:right, 10), (:left, 90)]
+}
