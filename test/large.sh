@@ -66,3 +66,14 @@ grep -q '^ 1  ramp 75001.0 m  W  *finish$' out
 awk 'BEGIN { print "1 |"; for (n = 0; n < 100000; n++) print ""; for (n = 0; n < 100000; n++) printf " "; print "2 |" }' > sparse
 "$PROGRAM" mirror sparse > out
 test "$(tail -n 1 out)" = '| 2'
+
+# A zigzag tunnel of 100,000 characters that crosses nothing, and then one that crosses 50,000 jumps.
+awk 'BEGIN { printf "1 "; for (n = 0; n < 50000; n++) printf "o "; printf "\n  "; for (n = 0; n < 50000; n++) printf " o"; print "" }' > zigzag
+"$PROGRAM" walk zigzag > out
+grep -q '^ 1  tunnel 111803.4 m  NW  *finish$' out
+
+awk 'BEGIN { for (n = 0; n < 50000; n++) printf "o/"; print ""; for (n = 0; n < 50000; n++) printf "/o"; print "" }' > zigzag
+status=0
+"$PROGRAM" walk zigzag 2> mistakes || status=$?
+test "$status" = 1
+test "$(grep -c 'a tunnel and a jump cross here' mistakes)" = 50000
