@@ -1,11 +1,7 @@
 # Notes
 
 ## Open questions about the spec
-These answers are ours, so please check them.
-- **What does `--reverse` do with a course that uses a seesaw or a long jump?** We refuse it, and
-  name each such number. The ticket has the dog go in where it would have come out, but rule 9 says
-  that it's never sent onto these from the wrong end. Taking them from the letter instead would
-  change the legs' lengths, against rule 11. One that has no number doesn't stop the walk.
+None.
 
 ## Rules that must always hold
 1. My dog takes the obstacles in the order of their numbers, and enters each from the side where I
@@ -79,7 +75,8 @@ These answers are ours, so please check them.
 - A course is refused if another obstacle blocks a way in or out that it uses, or walls off a leg.
 - Mistakes are reported a stage at a time: characters, shapes, where the numbers are, their order,
   blocked entrances, and the first leg that's walled off. `mirror` refuses the same maps as `walk`.
-  `--reverse` gives the same messages for them, and only then looks for seesaws and long jumps.
+  `--reverse` gives the same messages for them, and only then refuses each number that's at a seesaw
+  or a long jump.
 - With `--reverse`, each visit keeps its typed number. Sides, turns, equal ways and traps are all
   found afresh, as the dog now runs, and traps are listed in the order of that run.
 - Equally short ways are printed with `OR`: the leftmost and the rightmost. Two ways are equal if

@@ -1,5 +1,9 @@
 # Reviews
 
+Nothing below is open. Bugs 2 and 3 are fixed, and so are the tunnel that's cut at a ramp, the
+slanted obstacles that cross and the slanted mouth that was no trap. The owner settled the rest with
+no change, and README.md describes it.
+
 ## 2027-01-09, at 19ac4ad
 
 Two bugs, both in how a leg goes round things, and neither large. Nothing was found in the order,
