@@ -15,6 +15,46 @@ test "a map comes from a file or from standard input" with scenarios {
   })
 }
 
+test "a file may have Windows line ends and dotted ground" with scenarios {
+  map = """
+    ; Fram och tillbaka
+    1.|.3.......2.oooo
+    ..................o
+    ..................o
+    ..............oooo
+
+    """
+  stdout = """
+    ; Fram och tillbaka
+    2: 1 |.3...>...2.oooo
+    3:      ...          o
+    4:         <...      o
+    5:             .!oooo
+
+    No  Obstacle                  From  To next  Turns on the way
+     1  jump                      W       5.8 m  straight
+     2  tunnel 6.7 m, right 180°  W       6.6 m  right 31°, left 31°
+     3  jump                      E      finish
+
+    Length: 19.1 m
+    Traps:
+      after 1: the wrong end of the next tunnel at line 5, column 15, 6.5 m ahead
+
+    """
+  with_tool(() => {
+    write_file("bana.txt", map.replace("\n", "\r\n"))
+    expect run_command("walk bana.txt") == CommandResult { stdout }
+  })
+}
+
+test "mirror prints the flipped map, with its notes and numbers as they were" with scenarios {
+  input = "; Torsdag\n1,3 |       2 /\n             /\n\n\n       4 oooo\n             o\n"
+  stdout = "; Torsdag\n\\ 2       | 1,3\n \\\n\n\n  oooo 4\n o\n"
+  with_tool(() => {
+    expect run_command("mirror", input: input) == CommandResult { stdout }
+  })
+}
+
 test "a mistake in the map exits with 1" with scenarios {
   with_tool(() => {
     stderr = "agility: line 1, column 2: a tab has no fixed width, so use spaces\n"
@@ -72,6 +112,53 @@ test "walk lists the visits, distances and turns, and --mirror swaps left and ri
         after 2: the jump at line 1, column 14, 5.6 m ahead
 
       """
+  })
+}
+
+test "walk draws and lists both of two equal ways" with scenarios {
+  stdout = """
+     :         >...
+    1: 1 |..... !|.2
+    2:        .>...
+
+    No  Obstacle  From  To next  Turns on the way
+     1  jump      W       6.1 m  left 14°, right 194° OR right 14°, left 194°
+     2  jump      E      finish
+
+    Length: 6.1 m
+    Traps:
+      after 1: the wrong side of the next jump at line 1, column 11, 4.0 m ahead
+
+    """
+  with_tool(() => {
+    expect run_command("walk", input: "1 |       | 2\n") == CommandResult { stdout }
+  })
+}
+
+test "every command gives a mistake the place and the numbers that were typed" with scenarios {
+  walled_off = """
+    1 |     2 |   ---------
+                  |       |
+                  |  3 |  |
+                  |       |
+                  ---------
+
+    """
+  (input, message) = each(
+    (
+      "1 |       #\n",
+      "line 1, column 11: a tunnel or a ramp needs two characters, to show which way it runs",
+    ),
+    (
+      "1 |       | 2 ooooo\n",
+      "line 1, column 13: 2 could belong to the jump at line 1, column 11 or the tunnel at line 1, column 15",
+    ),
+    ("1 |       2 |       5 |\n", "line 1, column 21: 3 to 4 are missing before this number"),
+    (walled_off, "line 3, column 20: the dog can't get from number 2 to number 3"),
+  )
+  with_tool(() => {
+    expect run_command(each(every_command), input: input)
+      == CommandResult { exit_code: 1, stderr: "agility: {message}\n" }
   })
 }
 
@@ -939,6 +1026,14 @@ test "--reverse refuses each visit to a seesaw or a long jump, where it's typed"
     """
   with_tool(() => {
     expect run_command(each("walk -r", "walk -r -m"), input: "1 |       ==L 3\n\n\n2,4 S===")
+      == CommandResult { exit_code: 1, stderr }
+  })
+}
+
+test "--reverse --mirror refuses a seesaw by the number that's typed at it" with scenarios {
+  stderr = "agility: line 1, column 13: number 2 is a seesaw, which can't be taken backwards\n"
+  with_tool(() => {
+    expect run_command("walk --reverse --mirror", input: "1 |       2 S=====       3 |       4 |\n")
       == CommandResult { exit_code: 1, stderr }
   })
 }
