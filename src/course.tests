@@ -1,4 +1,4 @@
-import ./problems { BadMap }
+import ./helpers { messages }
 
 // Describes each visit by its obstacle's position, and the gate where it begins.
 fn entries(text: Str) -> List<(Int, Int, Int)> {
@@ -6,11 +6,6 @@ fn entries(text: Str) -> List<(Int, Int, Int)> {
   course.visits.map(
     visit => (Int(visit.obstacle), course.way_in(visit).gate.x, course.way_in(visit).gate.y)
   )
-}
-
-fn messages(text: Str) -> List<Text> {
-  _ = entries(text) catch BadMap(bad) { return bad.problems.map(problem => problem.message()) }
-  []
 }
 
 test "the numbers give the order, and their places give the sides" {
@@ -29,16 +24,16 @@ test "an obstacle that's used more than once has a side for each visit" {
 }
 
 test "a number beside two obstacles is reported, even if one is nearer" {
-  expect messages("|1 ooo") == [
+  expect messages(entries, "|1 ooo") == [
     "line 1, column 2: 1 could belong to the jump at line 1, column 1 or the tunnel at line 1, column 4",
   ]
-  expect messages("|1  ooo") == []
+  expect messages(entries, "|1  ooo") == []
 }
 
 test "a number that shows no obstacle or no side is reported" {
-  expect messages("1  |") == ["line 1, column 1: 1 isn't beside an obstacle"]
-  expect messages("1\n\n-") == ["line 1, column 1: 1 isn't beside an obstacle"]
-  expect messages(each("1 ---", "1\n|", "  1\nooooo", "1,2\n |"))[0]
+  expect messages(entries, "1  |") == ["line 1, column 1: 1 isn't beside an obstacle"]
+  expect messages(entries, "1\n\n-") == ["line 1, column 1: 1 isn't beside an obstacle"]
+  expect messages(entries, each("1 ---", "1\n|", "  1\nooooo", "1,2\n |"))[0]
     .contains("doesn't show which side")
 }
 
@@ -60,12 +55,12 @@ test "a number beside one arm of a curved tunnel doesn't send the dog into the o
     1o
     """
   (text, place) = each((hook, "line 4, column 1"), (curl, "line 5, column 1"))
-  expect messages(text)
+  expect messages(entries, text)
     == ["{place}: 1 doesn't show which side of the tunnel at line 1, column 2 to enter from"]
 }
 
 test "a number halfway along a curved tunnel is reported, though one mouth is nearer" {
-  expect messages("    1\nooooooo\n      o\n      o") == [
+  expect messages(entries, "    1\nooooooo\n      o\n      o") == [
     "line 1, column 5: 1 doesn't show which side of the tunnel at line 2, column 1 to enter from",
   ]
 }
@@ -78,7 +73,8 @@ test "a number at a mouth is clear, even if it's beside the tunnel's other arm t
 // The two maps are mirror images. In each, only one end of the number is nearer to the way out.
 test "either end of a number that's beside both mouths can make it unclear" {
   (text, place) = each(("o 1,2\noo", "line 1, column 3"), ("1,2 o\n   oo", "line 1, column 1"))
-  expect messages(text)[0].starts_with("{place}: 1,2 doesn't show which side of the tunnel")
+  expect messages(entries, text)[0]
+    .starts_with("{place}: 1,2 doesn't show which side of the tunnel")
 }
 
 test "a number that's short of halfway along a ramp is clear" {
@@ -93,7 +89,7 @@ test "a seesaw or a long jump is entered at its letter" {
 }
 
 test "a number at the wrong end is reported with the other misplaced numbers" {
-  expect messages("1 S=== 2     3     4,5 ==L\n\n\n  6\nS====") == [
+  expect messages(entries, "1 S=== 2     3     4,5 ==L\n\n\n  6\nS====") == [
     "line 1, column 8: 2 is at the wrong end of the seesaw at line 1, column 3",
     "line 1, column 14: 3 isn't beside an obstacle",
     "line 1, column 20: 4,5 is at the wrong end of the long jump at line 1, column 24",
@@ -102,9 +98,9 @@ test "a number at the wrong end is reported with the other misplaced numbers" {
 }
 
 test "the numbers count up from 1, with none left out or repeated" {
-  expect messages("|") == ["the map has no numbers"]
-  expect messages("1 | 1") == ["line 1, column 5: 1 is already at line 1, column 1"]
-  expect messages("2 | 9223372036854775807") == [
+  expect messages(entries, "|") == ["the map has no numbers"]
+  expect messages(entries, "1 | 1") == ["line 1, column 5: 1 is already at line 1, column 1"]
+  expect messages(entries, "2 | 9223372036854775807") == [
     "line 1, column 1: 1 is missing before this number",
     "line 1, column 5: 3 to 9223372036854775806 are missing before this number",
   ]

@@ -1,20 +1,15 @@
 // Checks the tunnels that run under ramps.
 import random
 import ./geometry { Cell, Point }
-import ./maps { walked }
+import ./helpers { expect_mouth, headings, messages, recognized, walked }
 import ./obstacles { Obstacle, recognize }
 import ./problems { BadMap }
 import ./sheet { Symbol }
 
 // Returns each obstacle's kind, how many characters it has, and how many it runs through.
 fn sizes(text: Str) -> List<(obstacles.Kind, Int, Int)> {
-  recognize(sheet.read(text).symbols)
+  recognized(text)
     .map(obstacle => (obstacle.kind, Int(obstacle.cells.size), Int(obstacle.track.size)))
-}
-
-fn messages(text: Str) -> List<Text> {
-  _ = walked(text) catch BadMap(bad) { return bad.problems.map(problem => problem.message()) }
-  []
 }
 
 test "a tunnel passes under a ramp across, down or slanted" {
@@ -45,12 +40,12 @@ test "each mouth that's left facing a ramp is refused, though its tunnel has no 
     ("o\n o\n  ###", "2, column 2"),
     (" o\n###\n o\n###", "3, column 2"),
   )
-  expect messages(text)
+  expect messages(walked, text)
     == places.split_text("; ").map(place => "line {place}: {not_straight_under}")
 }
 
 test "a mouth that faces a ramp is reported with the other mistakes in the shapes" {
-  expect messages("x   oo##   S   7") == [
+  expect messages(walked, "x   oo##   S   7") == [
     "line 1, column 1: a weave needs two characters, to show which way it runs",
     "line 1, column 6: {not_straight_under}",
     "line 1, column 12: a seesaw needs two characters, to show which way it runs",
@@ -58,7 +53,7 @@ test "a mouth that faces a ramp is reported with the other mistakes in the shape
 }
 
 test "a tunnel isn't blamed for a ramp that's badly drawn" {
-  expect messages(" o\n o\n###\n o #\n o")
+  expect messages(walked, " o\n o\n###\n o #\n o")
     == ["line 3, column 3: a ramp bends here, but has to be straight"]
 }
 
@@ -71,7 +66,9 @@ test "nothing but a tunnel passes under a ramp" {
   expect sizes(" x\n x\n###\n x\n x") == [(:weave, 2, 2), (:ramp, 3, 3), (:weave, 2, 2)]
 }
 
-test "a ramp that isn't straight joins nothing" { expect messages(" o\n###\n o #").size == 3 }
+test "a ramp that isn't straight joins nothing" {
+  expect messages(walked, " o\n###\n o #").size == 3
+}
 
 test "a character that's in two crossings is refused as a fork" {
   (text, place) = each(
@@ -79,13 +76,13 @@ test "a character that's in two crossings is refused as a fork" {
     (" o\n o\n#####\n o o", "line 2, column 2"),
     (" o\n###\n o\n###\n o", "line 3, column 2"),
   )
-  expect messages(text) == [
+  expect messages(walked, text) == [
     "{place}: a tunnel or a ramp forks here; draw it one character thick, with no character in two crossings",
   ]
 }
 
 test "a tunnel that meets itself under a ramp is a closed ring" {
-  expect messages(" oo\no  o\no ###\no  o\n oo")
+  expect messages(walked, " oo\no  o\no ###\no  o\n oo")
     == ["line 1, column 2: this shape is a closed ring, with no way in"]
 }
 
@@ -175,17 +172,6 @@ fn plain_dead_ends(steps: [(Cell, Cell)], ramps: [List<Cell>]) -> List<Cell> {
     .map(((end, _)) => end)
 }
 
-const headings: [(Int, Int); 8] = [
-  (0, 1),
-  (1, 1),
-  (1, 0),
-  (1, -1),
-  (0, -1),
-  (-1, -1),
-  (-1, 0),
-  (-1, 1),
-]
-
 // Returns one or two ramps side by side, and scraps of tunnel that begin on both sides of them.
 fn scribble(edit rng: random.Rng) -> (List<Cell>, List<List<Cell>>) {
   (rows, columns) = headings[rng.below(4)]
@@ -210,13 +196,6 @@ fn scribble(edit rng: random.Rng) -> (List<Cell>, List<List<Cell>>) {
   }
 
   (tunnel.keys().filter(cell => not ramps.any(ramp => ramp.has(cell))), ramps)
-}
-
-// The entrance is on the outer edge of `end`, in line with the cell before it.
-fn expect_mouth(entrance: obstacles.Entrance, end: Cell, inner: Cell) {
-  (rows, columns) = (end.row - inner.row, end.column - inner.column)
-  expect entrance.point == Point { x: 2 * end.column + columns, y: 4 * end.row + 2 * rows }
-  expect entrance.gate == Point { x: 2 * (end.column + columns), y: 4 * (end.row + rows) }
 }
 
 fn expect_plain_tunnels(tunnel: [Cell], ramps: [List<Cell>]) {

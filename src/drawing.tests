@@ -1,10 +1,10 @@
+import ./helpers { pairs, walked }
 import ./maps
 import ./models
 
 fn drawn(text: Str) -> Text {
-  map = sheet.read(text)
-  numbered = course.read(map)
-  draw(map, numbered, walk.steps(numbered))
+  (numbered, steps) = walked(text)
+  draw(sheet.read(text), numbered, steps)
 }
 
 test "the path replaces the ground's dots, and leaves the numbers and notes" {
@@ -87,10 +87,6 @@ fn cells_of(picture: Str, map: Sheet) -> Map<Cell, u8> {
   Map.of_pairs(cells.map((cell, byte) => (cell.shifted(0, typed.column - moved.column), byte)))
 }
 
-fn parts(line: [Point]) -> List<(Point, Point)> {
-  List.filled_by(line.size - 1, at => (line[at], line[at + 1])).filter(((a, b)) => a != b)
-}
-
 // Whether a footstep or an arrow suits the run from a to b.
 fn suits(mark: u8, a: Point, b: Point) -> Bool {
   (across, down) = (b.x - a.x, b.y - a.y)
@@ -144,7 +140,7 @@ test "a generated map's drawing shows the whole path and each trap, and nothing 
     maps.mixed_map(seed),
   ] {
     map = sheet.read(text)
-    (numbered, steps) = maps.walked(text)
+    (numbered, steps) = walked(text)
     var marks = cells_of(draw(map, numbered, steps), map)
     filled = marks.keys()
     for cell, character in map.characters() {
@@ -154,12 +150,12 @@ test "a generated map's drawing shows the whole path and each trap, and nothing 
     var path = List<(Point, Point)>(), lures = List<List<(Point, Point)>>()
     for step in steps {
       leg = step.leg else continue
-      for route in leg.routes { path.append(parts(route.line)) }
+      for route in leg.routes { path.append(pairs(route.line).filter(((a, b)) => a != b)) }
       way_out = numbered.way_out(step.visit)
       for trap in leg.traps {
         entrance = models.lure(numbered.obstacles, way_out, trap.visit.obstacle, trap.visit.side)
           else panic("a trap tempts the dog")
-        lures.push(parts([entrance.point, entrance.gate, way_out.gate]))
+        lures.push(pairs([entrance.point, entrance.gate, way_out.gate]))
       }
     }
 

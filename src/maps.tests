@@ -1,10 +1,8 @@
 // Generates maps for the tests of whole courses.
 import random
-import ./course { Course }
 import ./geometry { Cell }
+import ./helpers { walked, walked_in_mirror }
 import ./problems { BadMap }
-import ./sheet
-import ./walk { Step }
 
 // `a` and `b` are the places for a number on each side. `from_a` and `from_b` are the directions
 // that the dog then comes from, as the signs of x and y. A one-way obstacle has no `b`.
@@ -157,17 +155,6 @@ fn scattered_map(seed: u32, add_shape: fn(edit Canvas, edit random.Rng, Cell)) -
   canvas.text()
 }
 
-pub fn walked(text: Str) -> (Course, List<Step>) {
-  numbered = course.read(sheet.read(text))
-  (numbered, walk.steps(numbered))
-}
-
-pub fn walked_back(text: Str) -> (Course, List<Step>) {
-  (numbered, forwards) = walked(text)
-  reversed = numbered.reversed()
-  (reversed, walk.steps_back(reversed, forwards))
-}
-
 // Whether a number is at an obstacle that has an `S` or an `L` typed in it.
 pub fn is_one_way(text: Str) -> Bool {
   (numbered, lines) = (walked(text).0, text.lines())
@@ -182,10 +169,6 @@ pub fn two_way_maps(seed: u32) -> List<Text> {
   tidy = tidy_map(seed).0.replace("S===", "xxxx").replace("=", "x").replace("L", "x")
   [tidy, cramped_map(seed), barred_map(seed), mixed_map(seed)].filter(text => not is_one_way(text))
 }
-
-pub fn mirrored(text: Str) -> Text { sheet.read(text).mirrored().text() }
-
-fn walked_in_mirror(text: Str) -> (Course, List<Step>) { walked(mirrored(text)) }
 
 // With these seeds a scrap lands on the 1 of a 10. That leaves a 0, so the map can't even be read.
 test "a scrap may spoil a number" { expect walked(cramped_map(each(524400, 2293779))) succeeds }

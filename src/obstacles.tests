@@ -1,17 +1,10 @@
 import random
-import ./problems { BadMap }
-
-fn shapes(text: Str) -> List<Obstacle> { recognize(sheet.read(text).symbols) }
-
-fn messages(text: Str) -> List<Text> {
-  _ = shapes(text) catch BadMap(bad) { return bad.problems.map(problem => problem.message()) }
-  []
-}
+import ./helpers { expect_mouth, headings, messages, recognized }
 
 fn cells(places: [(Int, Int)]) -> List<Cell> { places.map(((row, column)) => Cell { row, column }) }
 
 test "a bar runs only in its own direction" {
-  found = shapes("--- || / \\\n... | /   \\")
+  found = recognized("--- || / \\\n... | /   \\")
   expect found.map(obstacle => obstacle.cells) == [
     cells([(0, 0), (0, 1), (0, 2)]),
     cells([(0, 4), (1, 4)]),
@@ -23,7 +16,7 @@ test "a bar runs only in its own direction" {
 }
 
 test "a jump is crossed in the middle, at right angles" {
-  found = shapes(each("----", "|\n|", " /\n/", "\\\n \\"))[0]
+  found = recognized(each("----", "|\n|", " /\n/", "\\\n \\"))[0]
   bar = found.cells[found.cells.size - 1].center().minus(found.cells[0].center())
   across = found.back.gate.minus(found.front.gate)
   expect bar.x * across.x + bar.y * across.y == 0
@@ -32,7 +25,7 @@ test "a jump is crossed in the middle, at right angles" {
 }
 
 test "a tunnel is followed round square and slanted corners" {
-  found = shapes("ooo\no  o\n   o\n oo")
+  found = recognized("ooo\no  o\n   o\n oo")
   expect found.size == 1
   expect found[0].cells == cells([(1, 0), (0, 0), (0, 1), (0, 2), (1, 3), (2, 3), (3, 2), (3, 1)])
   expect found[0].front == Entrance { point: Point { x: 0, y: 6 }, gate: Point { x: 0, y: 8 } }
@@ -40,12 +33,12 @@ test "a tunnel is followed round square and slanted corners" {
 }
 
 test "a ramp is straight in any direction, and may touch a tunnel" {
-  expect shapes(each("###", "#\n#", "#\n #\n  #")).map(obstacle => obstacle.kind) == [:ramp]
-  expect shapes("###\nooo").map(obstacle => obstacle.kind) == [:ramp, :tunnel]
+  expect recognized(each("###", "#\n#", "#\n #\n  #")).map(obstacle => obstacle.kind) == [:ramp]
+  expect recognized("###\nooo").map(obstacle => obstacle.kind) == [:ramp, :tunnel]
 }
 
 test "every shape that has no two clear ends is reported" {
-  expect messages("ooo   o   ##   oo\n o          #  oo") == [
+  expect messages(recognized, "ooo   o   ##   oo\n o          #  oo") == [
     "line 1, column 2: a tunnel or a ramp forks here; draw it one character thick",
     "line 1, column 7: a tunnel or a ramp needs two characters, to show which way it runs",
     "line 1, column 12: a ramp bends here, but has to be straight",
@@ -54,13 +47,13 @@ test "every shape that has no two clear ends is reported" {
 }
 
 test "a weave is straight in any direction, and may touch a ramp" {
-  expect shapes(each("xxx", "x\nx", "x\n x\n  x", " x\nx")).map(obstacle => obstacle.kind)
+  expect recognized(each("xxx", "x\nx", "x\n x\n  x", " x\nx")).map(obstacle => obstacle.kind)
     == [:weave]
-  expect shapes("##xx").map(obstacle => obstacle.kind) == [:ramp, :weave]
+  expect recognized("##xx").map(obstacle => obstacle.kind) == [:ramp, :weave]
 }
 
 test "a weave that isn't a straight line is reported as a weave" {
-  expect messages("xxx   x   xx   xx\n x          x  xx") == [
+  expect messages(recognized, "xxx   x   xx   xx\n x          x  xx") == [
     "line 1, column 2: a weave forks here; draw it one character thick",
     "line 1, column 7: a weave needs two characters, to show which way it runs",
     "line 1, column 12: a weave bends here, but has to be straight",
@@ -77,12 +70,12 @@ test "a seesaw or a long jump has its front at its letter, whichever way it runs
     ("?\n =\n  =", [(0, 0), (1, 1), (2, 2)]),
     ("  =\n =\n?", [(2, 0), (1, 1), (0, 2)]),
   )
-  expect shapes(picture.replace("?", letter)).map(obstacle => (obstacle.kind, obstacle.cells))
+  expect recognized(picture.replace("?", letter)).map(obstacle => (obstacle.kind, obstacle.cells))
     == [(kind, cells(from_letter))]
 }
 
 test "planks and letters that touch are one shape, which needs just one letter, at an end" {
-  expect messages("===   =S=   S==S   L==S   L==\n                             =L") == [
+  expect messages(recognized, "===   =S=   S==S   L==S   L==\n                             =L") == [
     "line 1, column 1: a seesaw or long jump needs an S or an L, at the end where the dog enters",
     "line 1, column 8: a seesaw needs its letter at an end, where the dog enters",
     "line 1, column 16: a seesaw has a second letter here, but needs just one, at an end",
@@ -92,7 +85,7 @@ test "planks and letters that touch are one shape, which needs just one letter, 
 }
 
 test "a seesaw or a long jump that isn't a straight line is reported by its name" {
-  expect messages("S==   L   L=   S=\n =          =  ==") == [
+  expect messages(recognized, "S==   L   L=   S=\n =          =  ==") == [
     "line 1, column 2: a seesaw forks here; draw it one character thick",
     "line 1, column 7: a long jump needs two characters, to show which way it runs",
     "line 1, column 12: a long jump bends here, but has to be straight",
@@ -104,8 +97,8 @@ test "a tyre or a wall is crossed just as a jump with the same bar is" {
   (letter, kind) = each(("@", Kind.tyre), ("W", Kind.wall))
   (picture, bar) =
     each(("--?--", "-"), ("|\n?\n|", "|"), ("  /\n ?\n/", "/"), ("\\\n ?\n  \\", "\\"))
-  expect shapes(picture.replace("?", letter))
-    == [Obstacle { ..shapes(picture.replace("?", bar))[0], kind }]
+  expect recognized(picture.replace("?", letter))
+    == [Obstacle { ..recognized(picture.replace("?", bar))[0], kind }]
 }
 
 test "a letter that isn't the very middle of exactly one bar is reported" {
@@ -121,20 +114,20 @@ test "a letter that isn't the very middle of exactly one bar is reported" {
     (" |\n-?-\n |", "line 2, column 2"),
     ("\\ /\n ?\n/ \\", "line 2, column 2"),
   )
-  expect messages(text.replace("?", "@"))
+  expect messages(recognized, text.replace("?", "@"))
     == ["{place}: a tyre's @ has to be the very middle of exactly one bar, as in -@-"]
-  expect messages(text.replace("?", "W"))
+  expect messages(recognized, text.replace("?", "W"))
     == ["{place}: a wall's W has to be the very middle of exactly one bar, as in -W-"]
 }
 
 test "a bar has room for only one letter" {
-  expect messages("-@-W-").size == 1
-  expect messages("-@W-").size == 2
+  expect messages(recognized, "-@-W-").size == 1
+  expect messages(recognized, "-@W-").size == 2
 }
 
 test "a letter cuts a bar that it isn't the middle of" {
-  expect shapes(" |\n-@-").map(obstacle => obstacle.kind) == [:jump, :tyre]
-  expect shapes(" |\n-W--\n |").map(obstacle => obstacle.kind) == [:wall, :jump, :jump]
+  expect recognized(" |\n-@-").map(obstacle => obstacle.kind) == [:jump, :tyre]
+  expect recognized(" |\n-W--\n |").map(obstacle => obstacle.kind) == [:wall, :jump, :jump]
 }
 
 const slanted_words: List<(Text, Text)> = [
@@ -162,7 +155,7 @@ fn crossed(falling: Str, rising: Str, at: Int) -> Text {
 test "any two obstacles that cross between characters are refused, but for a tunnel and a ramp" {
   ((first, falling), (second, rising)) = (each(slanted_words), each(slanted_words))
   at = each(1..=4)
-  found = messages(crossed(falling, rising, at))
+  found = messages(recognized, crossed(falling, rising, at))
   if [first, second].sorted() == ["ramp", "tunnel"] {
     expect found == []
   } else if falling[2] == rising[2] and falling[2] is 'o' | '#' | 'x' | '=' {
@@ -175,14 +168,14 @@ test "any two obstacles that cross between characters are refused, but for a tun
 }
 
 test "a tunnel can't cross anything else on its way under a ramp" {
-  expect messages("ox#\nx#\n# o")
+  expect messages(recognized, "ox#\nx#\n# o")
     == ["line 1, column 1: a tunnel and a weave cross here, so move them apart"]
-  expect messages("o #\n #/\n#/o")
+  expect messages(recognized, "o #\n #/\n#/o")
     == ["line 2, column 2: a tunnel and a jump cross here, so move them apart"]
 }
 
 test "each crossing is reported, with the other mistakes in the shapes" {
-  expect messages("o/   x\n/o\n\\o\no\\") == [
+  expect messages(recognized, "o/   x\n/o\n\\o\no\\") == [
     "line 1, column 1: a tunnel and a jump cross here, so move them apart",
     "line 1, column 6: a weave needs two characters, to show which way it runs",
     "line 3, column 1: a tunnel and a jump cross here, so move them apart",
@@ -190,13 +183,12 @@ test "each crossing is reported, with the other mistakes in the shapes" {
 }
 
 test "a slanted obstacle may pass between two that only touch its corners" {
-  expect shapes("x\\\n\\x").map(obstacle => obstacle.kind) == [:weave, :jump, :jump]
+  expect recognized("x\\\n\\x").map(obstacle => obstacle.kind) == [:weave, :jump, :jump]
 }
 
 // Wanders from the middle of a map, and stops before it would touch anything but its last two
 // cells.
 fn winding_chain(seed: u32) -> List<Cell> {
-  headings = [(0, 1), (1, 1), (1, 0), (1, -1), (0, -1), (-1, -1), (-1, 0), (-1, 1)]
   var rng = random.new(seed), heading = rng.below(8), chain = cells([(30, 30)])
   for _ in 0..=rng.below(30) {
     next = chain[chain.size - 1].shifted(headings[heading].0, headings[heading].1)
@@ -222,9 +214,6 @@ test "a winding tunnel is followed from mouth to mouth, and each faces the way t
   [tunnel] = recognize(Map.of(chain, cell => (cell, Symbol.tunnel))) else panic("it's one shape")
   expect tunnel.cells == chain or tunnel.cells == chain.reversed()
   for (entrance, inward) in [(tunnel.front, tunnel.cells), (tunnel.back, tunnel.cells.reversed())] {
-    (end, inner) = (inward[0], inward[1])
-    (rows, columns) = (end.row - inner.row, end.column - inner.column)
-    expect entrance.point == Point { x: 2 * end.column + columns, y: 4 * end.row + 2 * rows }
-    expect entrance.gate == Point { x: 2 * (end.column + columns), y: 4 * (end.row + rows) }
+    expect_mouth(entrance, inward[0], inner: inward[1])
   }
 }

@@ -1,11 +1,12 @@
 import random
+import ./helpers { walked, walked_back }
 import ./maps
 import ./models
 import ./obstacles { Entrance, Obstacle, Side }
 import ./walk { Route }
 
 fn described(text: Str) -> Text {
-  (numbered, steps) = maps.walked(text)
+  (numbered, steps) = walked(text)
   describe(numbered, steps, walk.total_meters(steps))
 }
 
@@ -307,7 +308,7 @@ test "a generated map's report is word for word the plain one" (seed: u32) {
     maps.barred_map(seed),
     maps.mixed_map(seed),
   ] {
-    (numbered, steps) = maps.walked(text)
+    (numbered, steps) = walked(text)
     expect report_lines(numbered, steps, forwards: steps) == plain_report(numbered, steps)
   }
 }
@@ -316,8 +317,8 @@ test "a generated map's report is word for word the plain one" (seed: u32) {
 // ones.
 test "a generated map's backward report is word for word the plain one" (seed: u32) {
   for text in maps.two_way_maps(seed) {
-    (numbered, forwards) = maps.walked(text)
-    (reversed, steps) = maps.walked_back(text)
+    (numbered, forwards) = walked(text)
+    (reversed, steps) = walked_back(text)
     expect report_lines(reversed, steps, forwards) == plain_report(numbered, steps, backwards: true)
   }
 }

@@ -1,12 +1,13 @@
 import random
 import ./geometry { Cell }
+import ./helpers { recognized }
 import ./models
 import ./problems { BadMap }
 import ./sheet { Symbol }
 
 // Returns the routes from the back of the map's first obstacle.
 fn routes(text: Str, x: Int, y: Int) -> List<List<(Int, Int)>> {
-  found = obstacles.recognize(sheet.read(text).symbols)
+  found = recognized(text)
   shortest(Ring(found), found[0].back, Point { x, y })
     .map(route => route.map(point => (point.x, point.y)))
 }

@@ -1,9 +1,5 @@
+import ./helpers { messages }
 import ./problems { BadMap }
-
-fn messages(text: Str) -> List<Text> {
-  _ = read(text) catch BadMap(bad) { return bad.problems.map(problem => problem.message()) }
-  []
-}
 
 test "symbols, labels and notes keep their places" {
   text = "; Tisdagsträning\n\n 12 |  3,7\n. oo#\n"
@@ -31,7 +27,7 @@ test "a note that follows a page break is still a note in the mirrored map" {
 }
 
 test "every stray character is reported, in columns of characters" {
-  expect messages("å\t|\n 1,") == [
+  expect messages(read, "å\t|\n 1,") == [
     "line 1, column 1: 'å' (U+00E5) isn't a map symbol; a note's line begins with ;",
     "line 1, column 2: a tab has no fixed width, so use spaces",
     "line 2, column 2: '1,' isn't an obstacle's number, such as 3, or a list, such as 3,7",
@@ -39,7 +35,7 @@ test "every stray character is reported, in columns of characters" {
 }
 
 test "a number is a whole number from 1" {
-  expect messages(each("0", ",", "1,,2", ",1", "2,0", "99999999999999999999")).size == 1
+  expect messages(read, each("0", ",", "1,,2", ",1", "2,0", "99999999999999999999")).size == 1
 }
 
 test "mirroring flips the shapes, but not the numbers or the notes" {

@@ -1,27 +1,20 @@
-import ./sheet
+import ./helpers { messages, walked }
 import ./turns { Hand }
-
-fn walked(text: Str) -> List<Step> { steps(course.read(sheet.read(text))) }
-
-fn messages(text: Str) -> List<Text> {
-  _ = walked(text) catch BadMap(bad) { return bad.problems.map(problem => problem.message()) }
-  []
-}
 
 // Returns the turns of each route on the first leg.
 fn first_turns(text: Str) -> List<List<(Hand, Int)>> {
-  leg = walked(text)[0].leg else panic("the map has two numbers")
+  leg = walked(text).1[0].leg else panic("the map has two numbers")
   leg.routes.map(route => route.turns.map(turn => (turn.hand, turn.degrees())))
 }
 
 test "distances run from bar to bar, and along tunnels and ramps" {
-  expect walked("1 |       2 |   3 ######").map(step => (step.through_meters, step.meters()))
+  expect walked("1 |       2 |   3 ######").1.map(step => (step.through_meters, step.meters()))
     == [(0.0, 5.0), (0.0, 2.75), (3.0, 3.0)]
   expect first_turns("1 |       2 |") == [[]]
 }
 
 test "a tunnel curves one way from one mouth, and the other way from the other" {
-  [there, back] = walked("ooooo\no   o\n1   2") else panic("the map has two numbers")
+  [there, back] = walked("ooooo\no   o\n1   2").1 else panic("the map has two numbers")
   expect there.through_meters == 5.0 and back.through_meters == 5.0
   expect there.curve == Turn { hand: :right, angle: 180_000_000_000 }
   expect back.curve == Turn { hand: :left, angle: 180_000_000_000 }
@@ -37,11 +30,11 @@ test "a jump that's taken twice the same way needs a full circle" {
 }
 
 test "a course that can't be run is refused" {
-  expect messages("1 ooooo|")
+  expect messages(walked, "1 ooooo|")
     == ["line 1, column 3: another obstacle blocks the way out of number 1"]
-  expect messages("   1\n|ooooooo")
+  expect messages(walked, "   1\n|ooooooo")
     == ["line 2, column 2: another obstacle blocks the way into number 1"]
-  expect messages("""
+  expect messages(walked, """
     1 |   ---------
           |       |
           |  2 |  |

@@ -2,7 +2,8 @@
 import ./course { Course }
 import ./drawing
 import ./geometry { Cell }
-import ./maps { barred_map, cramped_map, mirrored, mixed_map, tidy_map, walked, walked_back }
+import ./helpers { mirrored, pairs, walked, walked_back }
+import ./maps { barred_map, cramped_map, mixed_map, tidy_map }
 import ./models
 import ./report
 import ./sheet
@@ -83,10 +84,6 @@ fn expect_clear_path(text: Str, backwards: Bool = false) {
       }
     }
   }
-}
-
-fn pairs<T: Copy>(items: [T]) -> List<(T, T)> {
-  List.filled_by(items.size - 1, at => (items[at], items[at + 1]))
 }
 
 // As it takes one obstacle, the dog may graze a corner of another. But to get through that, a
