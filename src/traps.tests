@@ -1,4 +1,6 @@
+import server/scenarios { run_command }
 import ./geometry { Cell, Point }
+import ./main { printed, with_tool }
 import ./sheet { Symbol }
 
 // Returns the traps after number 1, each as its kind and its distance.
@@ -129,4 +131,388 @@ test "straight ahead is what a protractor says" (x: Offset, y: Offset) {
   meters = F64(x * x + y * y).sqrt() / 4.0
   expect is_ahead(way_out, Entrance { point: Point { x, y }, gate: origin })
     == (0.0 < meters <= 8.0 and min(bearing, 360.0 - bearing) <= 30.0)
+}
+
+// The rest of this file checks how traps are listed and marked in whole walks.
+
+test "walk says where each trap is" with scenarios {
+  input = """
+    1 |       ooo
+                o
+            2 ooo
+    """
+  with_tool(() => {
+    expect run_command("walk", input: input).stdout.ends_with("""
+      Traps:
+        after 1: the wrong end of the next tunnel at line 1, column 11, 3.8 m ahead
+
+      """)
+    expect run_command("walk", input: "1 |     ####\n\n2 |").stdout.ends_with("""
+      Traps:
+        after 1: the ramp at line 1, column 9, 2.8 m ahead
+
+      """)
+  })
+}
+
+test "a bar whose end is dead ahead is a trap, in the mirror too" {
+  map = """
+          1
+         ---
+
+          -------
+
+
+    | 2
+    """
+  expect printed(map) == """
+    1:       1
+    2:      ---
+    3:       !
+    4:      .-------
+    5:    v.
+    6:   .
+    7: |.2
+
+    No  Obstacle  From  To next  Turns on the way
+     1  jump      N       6.2 m  right 90°
+     2  jump      E      finish
+
+    Length: 6.2 m
+    Traps:
+      after 1: the jump at line 4, column 7, 2.0 m ahead
+
+    """
+  expect printed(map, mirror: true) == """
+    1:       1
+    2:      ---
+    3:       !
+    4: -------.
+    5:         .v
+    6:           .
+    7:           2.|
+
+    No  Obstacle  From  To next  Turns on the way
+     1  jump      N       6.2 m  left 90°
+     2  jump      W      finish
+
+    Length: 6.2 m
+    Traps:
+      after 1: the jump at line 4, column 1, 2.0 m ahead
+
+    """
+}
+
+test "a short bar that's a little to one side is a trap" {
+  map = """
+          1
+         ---
+
+            ---
+
+
+    | 2
+    """
+  expect printed(map) == """
+    1:       1
+    2:      ---
+    3:       . !
+    4:      .  ---
+    5:    v.
+    6:   .
+    7: |.2
+
+    No  Obstacle  From  To next  Turns on the way
+     1  jump      N       6.2 m  right 90°
+     2  jump      E      finish
+
+    Length: 6.2 m
+    Traps:
+      after 1: the jump at line 4, column 9, 2.2 m ahead
+
+    """
+}
+
+test "the end of the next jump's wrong side is a trap" {
+  map = """
+          1
+         ---
+
+
+          ----------
+               2
+    """
+  expect printed(map) == """
+    1:       1
+    2:      ---
+    3:       .
+    4:      .!
+    5:      .----------
+    6:      .>....2
+
+    No  Obstacle  From  To next  Turns on the way
+     1  jump      N       7.9 m  right 27°, left 207°
+     2  jump      S      finish
+
+    Length: 7.9 m
+    Traps:
+      after 1: the wrong side of the next jump at line 5, column 7, 3.0 m ahead
+
+    """
+}
+
+test "a bar whose end is just within 8 m is a trap" {
+  map = """
+    1 |               |
+                      |
+                      |
+
+
+    2 |
+    """
+  expect printed(map) == """
+    1: 1 |.             !|
+    2:    .              |
+    3:   .               |
+    4:   v
+    5:  .
+    6: 2.|
+
+    No  Obstacle  From  To next  Turns on the way
+     1  jump      W       6.1 m  right 101°, left 101°
+     2  jump      W      finish
+
+    Length: 6.1 m
+    Traps:
+      after 1: the jump at line 1, column 19, 8.0 m ahead
+
+    """
+}
+
+test "a bar whose middle is hidden is a trap at the nearest character in sight" {
+  map = """
+                    |
+    1 |    ##       |
+                    |
+                    |
+                    |
+
+    2 |
+    """
+  expect printed(map) == """
+    1:                 |
+    2: 1 |.  !##       |
+    3:    .            |
+    4:   .            !|
+    5:   v             |
+    6:  .
+    7: 2.|
+
+    No  Obstacle  From  To next  Turns on the way
+     1  jump      W       6.1 m  right 101°, left 101°
+     2  jump      W      finish
+
+    Length: 6.1 m
+    Traps:
+      after 1: the ramp at line 2, column 8, 2.3 m ahead
+      after 1: the jump at line 1, column 17, 7.3 m ahead
+
+    """
+}
+
+test "the end of a slanted bar is a trap" {
+  map = """
+    1 |       /
+             /
+            /
+           /
+          /
+
+
+    2 |
+    """
+  expect printed(map) == """
+    1: 1 |.      /
+    2:    .    !/
+    3:   .     /
+    4:   .    /
+    5:   v   /
+    6:   .
+    7:  .
+    8: 2.|
+
+    No  Obstacle  From  To next  Turns on the way
+     1  jump      W       8.1 m  right 98°, left 98°
+     2  jump      W      finish
+
+    Length: 8.1 m
+    Traps:
+      after 1: the jump at line 1, column 11, 3.6 m ahead
+
+    """
+}
+
+test "a bar whose middle is a trap is measured and marked there, though its end is nearer" {
+  map = """
+    1 |         |
+                |
+                |
+
+
+    2 |
+    """
+  expect printed(map) == """
+    1: 1 |.        |
+    2:    .       !|
+    3:   .         |
+    4:   v
+    5:  .
+    6: 2.|
+
+    No  Obstacle  From  To next  Turns on the way
+     1  jump      W       6.1 m  right 101°, left 101°
+     2  jump      W      finish
+
+    Length: 6.1 m
+    Traps:
+      after 1: the jump at line 1, column 13, 5.1 m ahead
+
+    """
+}
+
+test "a slanted mouth that a ramp touches on one side is a trap" {
+  map = """
+              ######
+    1 |       o
+               o
+                o
+
+    2 |
+    """
+  expect printed(map) == """
+    1:          !######
+    2: 1 |.      o
+    3:    .       o
+    4:   v         o
+    5:   .
+    6: 2.|
+
+    No  Obstacle  From  To next  Turns on the way
+     1  jump      W       5.1 m  right 104°, left 104°
+     2  jump      W      finish
+
+    Length: 5.1 m
+    Traps:
+      after 1: the tunnel at line 2, column 11, 3.8 m ahead
+      after 1: the ramp at line 1, column 11, 3.9 m ahead
+
+    """
+}
+
+test "a slanted mouth that has a character on each side is no trap" {
+  map = """
+              ######
+    1 |      xo
+             x o
+                o
+
+    2 |
+    """
+  expect printed(map) == """
+    1:          !######
+    2: 1 |.     xo
+    3:    .     x o
+    4:   v         o
+    5:   .
+    6: 2.|
+
+    No  Obstacle  From  To next  Turns on the way
+     1  jump      W       5.1 m  right 104°, left 104°
+     2  jump      W      finish
+
+    Length: 5.1 m
+    Traps:
+      after 1: the ramp at line 1, column 11, 3.9 m ahead
+
+    """
+}
+
+test "a long jump's far end is a trap, and a seesaw's isn't" {
+  map = """
+    1 |       =======S
+
+
+        2
+       ---
+
+        =
+        L
+
+                3 |
+    """
+  expect printed(map) == """
+     1: 1 |.      =======S
+     2:    v
+     3:     .
+     4:     2
+     5:    ---
+     6:     !.
+     7:     = ..
+     8:     L   >.
+     9:           ..
+    10:             3.|
+
+    No  Obstacle  From  To next  Turns on the way
+     1  jump      W       4.5 m  right 90°
+     2  jump      N       7.5 m  left 90°
+     3  jump      W      finish
+
+    Length: 12.1 m
+    Traps:
+      after 2: the long jump at line 7, column 5, 1.5 m ahead
+
+    """
+}
+
+test "the end of a wall is a trap, and the end of a tyre isn't" {
+  map = """
+          1
+         ---
+
+          ---@---
+
+
+           2
+          -W-
+
+           ---W---
+
+
+    | 3
+    """
+  expect printed(map) == """
+     1:       1
+     2:      ---
+     3:      ..
+     4:      v---@---
+     5:      .
+     6:       .
+     7:        2
+     8:       -W-
+     9:        !
+    10:      ..---W---
+    11:     v
+    12:   ..
+    13: |.3
+
+    No  Obstacle  From  To next  Turns on the way
+     1  jump      N       6.7 m  right 90°, left 117°, right 27°
+     2  wall      N       6.5 m  right 90°
+     3  jump      E      finish
+
+    Length: 13.2 m
+    Traps:
+      after 2: the wall at line 10, column 8, 2.0 m ahead
+
+    """
 }
