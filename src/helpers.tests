@@ -53,3 +53,12 @@ pub fn expect_mouth(entrance: Entrance, end: Cell, inner: Cell) {
   expect entrance.point == Point { x: 2 * end.column + columns, y: 4 * end.row + 2 * rows }
   expect entrance.gate == Point { x: 2 * (end.column + columns), y: 4 * (end.row + rows) }
 }
+
+// Returns each number's row of a report as its columns, followed by the line with the length.
+pub fn listing(output: Str) -> List<List<Text>> {
+  [_, table_text, totals] = output.split_text("\n\n") else panic("a walk has three parts")
+  rows = table_text.lines()[1..] + [totals.lines()[0]]
+  rows.map(
+    row => row.split_text("  ").filter(part => not part.is_blank()).map(part => "{part.trim()}")
+  )
+}
