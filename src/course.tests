@@ -1,4 +1,6 @@
+import server/scenarios
 import ./helpers { messages }
+import ./main { expect_refused, printed }
 
 // Describes each visit by its obstacle's position, and the gate where it begins.
 fn entries(text: Str) -> List<(Int, Int, Int)> {
@@ -28,6 +30,11 @@ test "a number beside two obstacles is reported, even if one is nearer" {
     "line 1, column 2: 1 could belong to the jump at line 1, column 1 or the tunnel at line 1, column 4",
   ]
   expect messages(entries, "|1  ooo") == []
+}
+
+test "an ambiguous number is all that's printed, at the place where it was typed" with scenarios {
+  message = "line 1, column 3: 1 could belong to the jump at line 1, column 1 or the ramp at line 1, column 5"
+  expect_refused("| 1 #####", message)
 }
 
 test "a number that shows no obstacle or no side is reported" {
@@ -77,6 +84,40 @@ test "either end of a number that's beside both mouths can make it unclear" {
     .starts_with("{place}: 1,2 doesn't show which side of the tunnel")
 }
 
+test "every command refuses a number that would send the dog in at the farther mouth"
+    with scenarios {
+  (input, place, tunnel) = each(
+    ("  1o      2 |\no  o\no  o\n oo\n", "line 1, column 3", "line 1, column 4"),
+    (" ooo\no   o\no oo\no1\n", "line 4, column 2", "line 1, column 2"),
+  )
+  message = "{place}: 1 doesn't show which side of the tunnel at {tunnel} to enter from"
+  expect_refused(input, message)
+}
+
+test "a number that's equally near both mouths goes by where the dog lines up" {
+  map = """
+    1 o       2 |
+    o o
+    o o
+     o
+    """
+  expect printed(map) == """
+     :   ....>
+    1: 1 o    ...2.|
+    2: o o
+    3: o o
+    4:  o
+
+    No  Obstacle                 From  To next  Turns on the way
+     1  tunnel 6.2 m, left 180°  N       5.6 m  right 103°, left 13°
+     2  jump                     W      finish
+
+    Length: 11.8 m
+    Traps: none
+
+    """
+}
+
 test "a number that's short of halfway along a ramp is clear" {
   expect entries("    1\n##########") == [(0, -2, 4)]
   expect entries("     1\n##########") == [(0, 20, 4)]
@@ -86,6 +127,11 @@ test "a seesaw or a long jump is entered at its letter" {
   letter = each("S", "L")
   expect entries("1 {letter}===") == [(0, 2, 0)]
   expect entries("==={letter} 1,2") == [(0, 8, 0), (0, 8, 0)]
+}
+
+test "every command refuses a number at the wrong end of a seesaw" with scenarios {
+  message = "line 1, column 22: 2 is at the wrong end of the seesaw at line 1, column 13"
+  expect_refused("1 |         S======= 2\n", message)
 }
 
 test "a number at the wrong end is reported with the other misplaced numbers" {

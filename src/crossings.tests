@@ -1,7 +1,9 @@
 // Checks the tunnels that run under ramps.
 import random
+import server/scenarios
 import ./geometry { Cell, Point }
 import ./helpers { expect_mouth, headings, messages, recognized, walked }
+import ./main { expect_refused, printed }
 import ./obstacles { Obstacle, recognize }
 import ./problems { BadMap }
 import ./sheet { Symbol }
@@ -29,6 +31,56 @@ test "a tunnel may pass under more than once" {
   expect sizes(" o\n###\n o\n o\n###\n o") == [(:tunnel, 4, 6), (:ramp, 3, 3), (:ramp, 3, 3)]
 }
 
+test "a tunnel and the ramp over it are each run to their own other end" {
+  map = """
+              1
+              o
+              o
+      ################ 3
+              o
+               ooo           2 |
+    """
+  expect printed(map) == """
+    1:           1
+    2:           o
+    3:           o
+    4:   ################.3...
+    5:           o            .<....
+    6:            ooo......>....2.|.
+
+    No  Obstacle                From  To next  Turns on the way
+     1  tunnel 5.9 m, left 90°  N       6.8 m  straight
+     2  jump                    W       6.8 m  left 180°
+     3  ramp 8.0 m              E      finish
+
+    Length: 27.5 m
+    Traps: none
+
+    """
+}
+
+test "a tunnel can be one character on each side of a ramp" {
+  map = """
+       1
+       o
+    ######
+       o
+    """
+  expect printed(map) == """
+    1:    1
+    2:    o
+    3: ######
+    4:    o
+
+    No  Obstacle      From  To next  Turns on the way
+     1  tunnel 3.0 m  N      finish
+
+    Length: 3.0 m
+    Traps: none
+
+    """
+}
+
 const not_straight_under = "a tunnel has to run straight under the ramp and out on the other side"
 
 test "each mouth that's left facing a ramp is refused, though its tunnel has no number" {
@@ -42,6 +94,10 @@ test "each mouth that's left facing a ramp is refused, though its tunnel has no 
   )
   expect messages(walked, text)
     == places.split_text("; ").map(place => "line {place}: {not_straight_under}")
+}
+
+test "every command refuses a tunnel that bends just after a ramp" with scenarios {
+  expect_refused("   o\n   o\n######\n   oooooo 1\n", "line 2, column 4: {not_straight_under}")
 }
 
 test "a mouth that faces a ramp is reported with the other mistakes in the shapes" {
@@ -60,6 +116,37 @@ test "a tunnel isn't blamed for a ramp that's badly drawn" {
 test "a tunnel is cut in two by a ramp that neither piece faces, and by anything else" {
   text = each("oo\n####\n oo", " o\n o\nxxx\n o\n o", " o\n o\nS==\n o\n o", " o\n o\n---\n o\n o")
   expect sizes(text).filter(found => found.0 is :tunnel) == [(:tunnel, 2, 2), (:tunnel, 2, 2)]
+}
+
+test "two tunnels can lie along a ramp, and one can slant under it between its characters" {
+  map = """
+    1 ooooo
+        #########         2
+          ooooo            o    #
+                            o  #
+                             o#
+                             #o
+                            #  o
+                           #    o
+    """
+  expect printed(map) == """
+    1: 1 ooooo.......>
+    2:     #########  .......2
+    3:       ooooo            o    #
+    4:                         o  #
+    5:                          o#
+    6:                          #o
+    7:                         #  o
+    8:                        #    o
+
+    No  Obstacle      From  To next  Turns on the way
+     1  tunnel 2.5 m  W       8.4 m  right 63°
+     2  tunnel 6.7 m  NW     finish
+
+    Length: 17.6 m
+    Traps: none
+
+    """
 }
 
 test "nothing but a tunnel passes under a ramp" {

@@ -1,5 +1,7 @@
 import random
+import server/scenarios { CommandResult, run_command }
 import ./helpers { expect_mouth, headings, messages, recognized }
+import ./main { expect_refused, with_tool }
 
 fn cells(places: [(Int, Int)]) -> List<Cell> { places.map(((row, column)) => Cell { row, column }) }
 
@@ -120,6 +122,13 @@ test "a letter that isn't the very middle of exactly one bar is reported" {
     == ["{place}: a wall's W has to be the very middle of exactly one bar, as in -W-"]
 }
 
+test "a tyre that's off the middle of its bar isn't mirrored" with scenarios {
+  stderr = "agility: line 2, column 2: a tyre's @ has to be the very middle of exactly one bar, as in -@-\n"
+  with_tool(() => {
+    expect run_command("mirror", input: " 1\n-@--\n") == CommandResult { exit_code: 1, stderr }
+  })
+}
+
 test "a bar has room for only one letter" {
   expect messages(recognized, "-@-W-").size == 1
   expect messages(recognized, "-@W-").size == 2
@@ -165,6 +174,20 @@ test "any two obstacles that cross between characters are refused, but for a tun
     expect found
       == ["line {at}, column {at + 3}: a {first} and a {second} cross here, so move them apart"]
   }
+}
+
+test "every command refuses a seesaw that runs through a ramp" with scenarios {
+  input = """
+    1
+     S    #
+      =  #
+       =#
+       #=
+      #  =
+     #    =
+    """
+  message = "line 4, column 4: a seesaw and a ramp cross here, so move them apart"
+  expect_refused(input, message)
 }
 
 test "a tunnel can't cross anything else on its way under a ramp" {

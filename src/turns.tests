@@ -1,3 +1,6 @@
+import ./helpers { listing }
+import ./main { printed }
+
 fn line(points: [(Int, Int)]) -> List<Point> { points.map(((x, y)) => Point { x, y }) }
 
 fn turns(points: [(Int, Int)]) -> List<(Hand, Int)> {
@@ -37,4 +40,47 @@ test "a turn that rounds to 0° is left out, and then each sum is rounded once" 
   expect felt_of([(:right, 4), (:left, 4), (:right, 4)]) == []
   expect felt_of([(:right, 103), (:left, 4), (:right, 4), (:left, 900)])
     == [(:right, 10), (:left, 90)]
+}
+
+test "two turns to one side are one, if the bend between them is too slight to show" {
+  map = """
+                                           |
+                                           |
+                                         2 |
+                                           |
+                         ##
+
+
+
+
+
+    \\
+     \\ 1
+      \\
+    """
+  expect printed(map) == """
+     1:                                         |
+     2:                                         |
+     3:                                   ....2.|
+     4:                              .....      |
+     5:                       ##.....
+     6:                    .....
+     7:               ....>
+     8:         ......
+     9:    .....
+    10: ...
+    11: .\\
+    12: ..\\ 1
+    13:    \\
+
+    No  Obstacle  From  To next  Turns on the way
+     1  jump      NE     24.5 m  right 207°
+     2  jump      W      finish
+
+    Length: 24.5 m
+    Traps: none
+
+    """
+  expect listing(printed(map, mirror: true))[0][4] == "left 207°"
+  expect listing(printed(map, reverse: true))[0][4] == "left 207°"
 }

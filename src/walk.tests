@@ -1,4 +1,6 @@
+import server/scenarios
 import ./helpers { messages, walked }
+import ./main { expect_refused }
 import ./turns { Hand }
 
 // Returns the turns of each route on the first leg.
@@ -42,4 +44,22 @@ test "a course that can't be run is refused" {
           ---------
     """)
     == ["line 3, column 12: the dog can't get from number 1 to number 2"]
+}
+
+test "every command refuses a course that can't be run, in the same words" with scenarios {
+  walled_off = """
+    1 |   ---------
+          |       |
+          |  2 |  |
+          |       |
+          ---------
+    """
+  (input, message) = each(
+    ("1 ooooo|", "line 1, column 3: another obstacle blocks the way out of number 1"),
+    ("1 |##\n\n\n2 |\n", "line 1, column 3: another obstacle blocks the way out of number 1"),
+    ("1 S==|", "line 1, column 3: another obstacle blocks the way out of number 1"),
+    ("   1\n|ooooooo", "line 2, column 2: another obstacle blocks the way into number 1"),
+    (walled_off, "line 3, column 12: the dog can't get from number 1 to number 2"),
+  )
+  expect_refused(input, message)
 }
