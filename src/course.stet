@@ -8,14 +8,8 @@ import ./sheet { Label, Sheet }
 // obstacle, so an obstacle can be taken both ways.
 pub data Visit { obstacle: Size, side: Side }
 
-// `visits` are in the order that the dog makes them. So number 1 is the first, or the last if the
-// course is reversed.
-pub data Course { obstacles: List<Obstacle>, visits: List<Visit>, is_reversed: Bool = false }
-
-// Returns the number that's typed for the visit at this position.
-pub fn Course.number_at(self, at: Int) -> Int {
-  if @is_reversed { @visits.size - at } else { at + 1 }
-}
+// `visits` are in the order of their numbers, so number 1 is the first.
+pub data Course { obstacles: List<Obstacle>, visits: List<Visit> }
 
 pub fn Course.way_in(self, visit: Visit) -> Entrance {
   spec obstacle = @obstacles[visit.obstacle]
@@ -31,45 +25,9 @@ pub fn Course.way_out(self, visit: Visit) -> Entrance {
   @obstacles[visit.obstacle].entrance(visit.side.opposite())
 }
 
-// Returns the course as it's run backwards. It's refused if that would send the dog onto a seesaw
-// or a long jump from the wrong end.
-pub fn Course.reversed(self) -> Course {
-  claim succeeds == every visit in @visits { is_way_in(@obstacles[visit.obstacle], :back) }
-
-  // The visits come in the opposite order, each with its own number, and the dog goes in where it
-  // would have come out.
-  claim if succeeds {
-    result.obstacles == @obstacles
-      and result.visits.size == @visits.size
-      and every at, visit in result.visits {
-        before = @visits.size - 1 - at
-        visit.obstacle == @visits[before].obstacle
-          and result.way_in(visit) == @way_out(@visits[before])
-          and result.way_out(visit) == @way_in(@visits[before])
-          and result.number_at(at) == @number_at(before)
-      }
-  }
-
-  var problems = List<Problem>()
-  for at, visit in @visits {
-    invariant problems.is_empty()
-      == every done in 0..at { is_way_in(@obstacles[@visits[done].obstacle], :back) }
-
-    obstacle = @obstacles[visit.obstacle]
-    if obstacle.kind.is_one_way {
-      problems.push(Problem {
-        cell: obstacle.top_left(),
-        mistake: :one_way(@number_at(at), obstacle.kind.title),
-      })
-    }
-  }
-
-  fail_if_any(problems)
-  Course {
-    obstacles: @obstacles,
-    visits: @visits.reversed().map(visit => Visit { ..visit, side: visit.side.opposite() }),
-    is_reversed: not @is_reversed,
-  }
+// Returns the dog's line through the visit's obstacle.
+pub fn Course.line_through(self, visit: Visit) -> List<Point> {
+  @obstacles[visit.obstacle].line_from(visit.side)
 }
 
 // Some character of the label is within one line and two columns of the cell.

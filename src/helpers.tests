@@ -1,4 +1,5 @@
 // What the tests of several modules share.
+import ./backwards
 import ./course { Course }
 import ./geometry { Cell, Point }
 import ./obstacles { Entrance, Obstacle }
@@ -8,15 +9,16 @@ import ./walk { Step }
 
 pub fn recognized(text: Str) -> List<Obstacle> { obstacles.recognize(sheet.read(text).symbols) }
 
+pub fn course_of(text: Str) -> Course { course.read(sheet.read(text)) }
+
 pub fn walked(text: Str) -> (Course, List<Step>) {
-  numbered = course.read(sheet.read(text))
-  (numbered, walk.steps(numbered))
+  numbered = course_of(text)
+  (numbered, walk.of(numbered).steps)
 }
 
 pub fn walked_back(text: Str) -> (Course, List<Step>) {
-  (numbered, forwards) = walked(text)
-  reversed = numbered.reversed()
-  (reversed, walk.steps_back(reversed, forwards))
+  numbered = course_of(text)
+  (numbered, backwards.walk_of(numbered).steps)
 }
 
 pub fn mirrored(text: Str) -> Text { sheet.read(text).mirrored().text() }

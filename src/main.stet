@@ -2,36 +2,37 @@
 import cli
 import io
 import system
+import ./backwards
 import ./course { Course }
 import ./drawing
 import ./obstacles { runs_from_letter }
 import ./problems { BadMap }
 import ./report
 import ./sheet { Sheet }
-import ./walk { Step }
+import ./walk { Walk }
 
 // Walks a dog agility course that's drawn as a text map.
 type Command =
-  | walk(Walk)      // print the dog's path, turns and traps
-  | mirror(Mirror)  // print the map with left and right swapped
+  | walk(WalkOptions)      // print the dog's path, turns and traps
+  | mirror(MirrorOptions)  // print the map with left and right swapped
 
-data Walk {
+data WalkOptions {
   file: cli.File?,
   mirror: Bool,   // walk the course's mirror image
   reverse: Bool,  // walk the course backwards, from the highest number to 1
 }
 
-data Mirror { file: cli.File? }
+data MirrorOptions { file: cli.File? }
 
 Command is cli.Cli
 
-Walk is cli.Cli {
+WalkOptions is cli.Cli {
   file as "FILE"
   mirror as "-m --mirror"
   reverse as "-r --reverse"
 }
 
-Mirror is cli.Cli { file as "FILE" }
+MirrorOptions is cli.Cli { file as "FILE" }
 
 fn Command.file(self) -> cli.File? {
   match self {
@@ -40,18 +41,18 @@ fn Command.file(self) -> cli.File? {
   }
 }
 
-fn walk_report(map: Sheet, backwards: Bool) -> Text {
+fn walk_report(map: Sheet, is_backwards: Bool) -> Text {
   // No path is drawn unless every number has been given its one obstacle.
   claim before drawing.draw(drawn, _, _) { course.read(drawn) returned _ }
 
   // Whichever way it's walked, the dog steps onto a seesaw or a long jump only at its letter.
-  claim before walk_text(drawn, walked, steps, _) {
-    every step in steps {
-      obstacle = walked.obstacles[step.visit.obstacle]
+  claim before walk_text(drawn, numbered, walked) {
+    every step in walked.steps {
+      obstacle = numbered.obstacles[step.visit.obstacle]
       if obstacle.kind is :seesaw | :long_jump {
         runs_from_letter(
-          walked.way_in(step.visit),
-          walked.way_out(step.visit),
+          numbered.way_in(step.visit),
+          numbered.way_out(step.visit),
           obstacle,
           drawn.symbols,
         )
@@ -60,30 +61,26 @@ fn walk_report(map: Sheet, backwards: Bool) -> Text {
   }
 
   // And its whole length is that of the forward walk.
-  claim before walk_text(_, _, _, length) {
+  claim before walk_text(_, _, walked) {
     course.read(map) returns typed
-      and walk.steps(typed) returns steps
-      and identical(length, walk.total_meters(steps))
+      and walk.of(typed) returns forwards
+      and identical(walked.meters, forwards.meters)
   }
 
   numbered = course.read(map)
-  forwards = walk.steps(numbered)
-  meters = walk.total_meters(forwards)
-  if not backwards { return walk_text(map, numbered, forwards, meters) }
-  reversed = numbered.reversed()
-  walk_text(map, reversed, walk.steps_back(reversed, forwards), meters)
+  walked = if is_backwards { backwards.walk_of(numbered) } else { walk.of(numbered) }
+  walk_text(map, numbered, walked)
 }
 
-fn walk_text(map: Sheet, numbered: Course, steps: [Step], meters: F64) -> Text {
-  "{drawing.draw(map, numbered, steps)}\n{report.describe(numbered, steps, meters)}"
+fn walk_text(map: Sheet, numbered: Course, walked: Walk) -> Text {
+  "{drawing.draw(map, numbered, walked.steps)}\n{report.describe(numbered, walked)}"
 }
 
-// Walks the map as it was typed first, so that a message points at the right column.
-fn checked_mirror(typed: Sheet, backwards: Bool) -> Sheet {
-  numbered = course.read(typed)
-  _ = walk.steps(numbered)
-  if backwards { _ = numbered.reversed() }
-  typed.mirrored()
+// Returns the map's course, if it can be walked.
+fn walkable_course(map: Sheet) -> Course {
+  numbered = course.read(map)
+  _ = walk.of(numbered)
+  numbered
 }
 
 fn run(command: Command, text: Str) -> Text {
@@ -91,14 +88,14 @@ fn run(command: Command, text: Str) -> Text {
   claim if succeeds {
     sheet.read(text) returns map
       and course.read(map) returns numbered
-      and walk.steps(numbered) returns _
+      and walk.of(numbered) returns _
   }
 
   // And `mirror` refuses no map that can be.
   claim if command is :mirror(_)
       and sheet.read(text) returns map
       and course.read(map) returns numbered
-      and walk.steps(numbered) returns _ {
+      and walk.of(numbered) returns _ {
     succeeds
   }
 
@@ -106,18 +103,24 @@ fn run(command: Command, text: Str) -> Text {
   claim if sheet.read(text) fails BadMap(bad) { fails BadMap(reported) and reported == bad }
   claim if sheet.read(text) returns map {
     (if course.read(map) fails BadMap(bad) { fails BadMap(reported) and reported == bad })
-      and (if course.read(map) returns numbered and walk.steps(numbered) fails BadMap(bad) {
+      and (if course.read(map) returns numbered and walk.of(numbered) fails BadMap(bad) {
         fails BadMap(reported) and reported == bad
       })
   }
 
+  // A map is checked before it's mirrored, so that a message points at the column that was typed.
   typed = sheet.read(text)
   match command {
-    :walk(options) => {
-      map = if options.mirror { checked_mirror(typed, options.reverse) } else { typed }
-      walk_report(map, options.reverse)
+    :walk(options) if options.mirror => {
+      numbered = walkable_course(typed)
+      if options.reverse { backwards.refuse_one_way(numbered) }
+      walk_report(typed.mirrored(), options.reverse)
     }
-    :mirror(_) => checked_mirror(typed, backwards: false).text()
+    :walk(options) => walk_report(typed, options.reverse)
+    :mirror(_) => {
+      _ = walkable_course(typed)
+      typed.mirrored().text()
+    }
   }
 }
 

@@ -7,11 +7,11 @@ pub fn with_tool(scene: fn()) {
 
 // Returns what `walk` prints for a map. It's quicker than running main, since it needs no machine.
 pub fn printed(map: Str, mirror: Bool = false, reverse: Bool = false) -> Text {
-  run(:walk(Walk { file: none, mirror, reverse }), map)
+  run(:walk(WalkOptions { file: none, mirror, reverse }), map)
 }
 
 // Returns what `mirror` prints.
-pub fn printed_mirror_map(map: Str) -> Text { run(:mirror(Mirror { file: none }), map) }
+pub fn printed_mirror_map(map: Str) -> Text { run(:mirror(MirrorOptions { file: none }), map) }
 
 // Every command exits with 1 for this map, and prints nothing but the one message.
 pub fn expect_refused(input: Str, message: Str) {

@@ -4,7 +4,7 @@ import ./course { Course, Visit }
 import ./geometry { Point }
 import ./traps { Trap }
 import ./turns { Turn }
-import ./walk { Leg, Step }
+import ./walk { Leg, Step, Walk }
 
 // Names the direction of a step as on a compass, with north at the top of the map. Every slanted
 // step has two letters, since obstacles run either straight or along the characters' diagonals.
@@ -35,7 +35,7 @@ fn turns_text(leg: Leg) -> Text {
   choices.join(" OR ")
 }
 
-fn row(course: Course, number: Int, step: Step) -> List<Text> {
+fn row(course: Course, step: Step) -> List<Text> {
   kind = course.obstacles[step.visit.obstacle].kind
   length = if kind.is_bar { "" } else { " {meters_text(step.through_meters)}" }
   curve = if step.curve is some(turn) { ", {turn_text(turn)}" } else { "" }
@@ -45,7 +45,8 @@ fn row(course: Course, number: Int, step: Step) -> List<Text> {
     ["finish"]
   }
 
-  ["{number}", "{kind.title}{length}{curve}", compass(course.way_in(step.visit).outward())] + onward
+  ["{step.number}", "{kind.title}{length}{curve}", compass(course.way_in(step.visit).outward())]
+    + onward
 }
 
 fn trap_text(course: Course, trap: Trap, next: Visit) -> Text {
@@ -65,17 +66,17 @@ fn traps_text(course: Course, steps: [Step]) -> Text {
   for at, step in steps {
     leg = step.leg else continue
     for trap in leg.traps {
-      warning = trap_text(course, trap, course.visits[at + 1])
-      text.add("  after {course.number_at(at)}: {warning}\n")
+      warning = trap_text(course, trap, steps[at + 1].visit)
+      text.add("  after {step.number}: {warning}\n")
     }
   }
 
   if text.is_empty() { "Traps: none\n" } else { "Traps:\n{text}" }
 }
 
-pub fn describe(course: Course, steps: [Step], total_meters: F64) -> Text {
+pub fn describe(course: Course, walk: Walk) -> Text {
   var rows: List<List<Text>> = [["No", "Obstacle", "From", "To next", "Turns on the way"]]
-  for at, step in steps { rows.push(row(course, course.number_at(at), step)) }
+  for step in walk.steps { rows.push(row(course, step)) }
   listing = unicode.format_table(rows, [:right, :left, :left, :right])
-  "{listing}\nLength: {meters_text(total_meters)}\n{traps_text(course, steps)}"
+  "{listing}\nLength: {meters_text(walk.meters)}\n{traps_text(course, walk.steps)}"
 }

@@ -1,13 +1,14 @@
 import random
-import ./helpers { walked, walked_back }
+import ./backwards
+import ./helpers { course_of }
 import ./maps
 import ./models
 import ./obstacles { Entrance, Obstacle, Side }
 import ./walk { Route }
 
 fn described(text: Str) -> Text {
-  (numbered, steps) = walked(text)
-  describe(numbered, steps, walk.total_meters(steps))
+  numbered = course_of(text)
+  describe(numbered, walk.of(numbered))
 }
 
 // Returns the line for number 1, with one space between its words.
@@ -245,10 +246,10 @@ fn plain_traps(all: [Obstacle], way_out: Entrance, next: Visit) -> List<Text> {
 
 // Returns each typed number with its visit, in the order of the run. Backwards, the dog goes in
 // where it would have come out.
-fn plain_run(typed: Course, backwards: Bool) -> List<(Int, Visit)> {
+fn plain_run(typed: Course, is_backwards: Bool) -> List<(Int, Visit)> {
   var order = List<(Int, Visit)>()
   for at, visit in typed.visits {
-    if backwards {
+    if is_backwards {
       order.insert(
         0,
         (at + 1, Visit { ..visit, side: if visit.side is :front { :back } else { :front } }),
@@ -261,9 +262,9 @@ fn plain_run(typed: Course, backwards: Bool) -> List<(Int, Visit)> {
   order
 }
 
-// Returns the report's lines, with one space between their words. `numbered` is as it was typed.
-fn plain_report(numbered: Course, steps: [Step], backwards: Bool = false) -> List<Text> {
-  order = plain_run(numbered, backwards)
+// Returns the report's lines, with one space between their words.
+fn plain_report(numbered: Course, steps: [Step], is_backwards: Bool) -> List<Text> {
+  order = plain_run(numbered, is_backwards)
   var rows: List<Text> = ["No Obstacle From To next Turns on the way"]
   var traps = List<Text>(), length = 0
   for at, (number, visit) in order {
@@ -296,9 +297,11 @@ fn plain_report(numbered: Course, steps: [Step], backwards: Bool = false) -> Lis
   rows + traps
 }
 
-fn report_lines(numbered: Course, steps: [Step], forwards: [Step]) -> List<Text> {
-  text = describe(numbered, steps, walk.total_meters(forwards))
-  text.lines().map(line => line.words().list().join(" "))
+fn expect_plain_report(text: Str, is_backwards: Bool) {
+  numbered = course_of(text)
+  walked = if is_backwards { backwards.walk_of(numbered) } else { walk.of(numbered) }
+  expect describe(numbered, walked).lines().map(line => line.words().list().join(" "))
+    == plain_report(numbered, walked.steps, is_backwards)
 }
 
 test "a generated map's report is word for word the plain one" (seed: u32) {
@@ -308,17 +311,12 @@ test "a generated map's report is word for word the plain one" (seed: u32) {
     maps.barred_map(seed),
     maps.mixed_map(seed),
   ] {
-    (numbered, steps) = walked(text)
-    expect report_lines(numbered, steps, forwards: steps) == plain_report(numbered, steps)
+    expect_plain_report(text, is_backwards: false)
   }
 }
 
 // The plain report measures the backward routes, so this also finds them as long as the forward
 // ones.
 test "a generated map's backward report is word for word the plain one" (seed: u32) {
-  for text in maps.two_way_maps(seed) {
-    (numbered, forwards) = walked(text)
-    (reversed, steps) = walked_back(text)
-    expect report_lines(reversed, steps, forwards) == plain_report(numbered, steps, backwards: true)
-  }
+  for text in maps.two_way_maps(seed) { expect_plain_report(text, is_backwards: true) }
 }

@@ -1,11 +1,12 @@
 import server/scenarios { run_command }
 import ./geometry { Cell, Point }
+import ./helpers { course_of }
 import ./main { printed, with_tool }
 import ./sheet { Symbol }
 
 // Returns the traps after number 1, each as its kind and its distance.
 fn traps(text: Str) -> List<(obstacles.Kind, F64)> {
-  map = course.read(sheet.read(text))
+  map = course_of(text)
   found = ahead_of(Ring(map.obstacles), map.obstacles, map.way_out(map.visits[0]), map.visits[1])
   found.map(trap => (map.obstacles[trap.visit.obstacle].kind, trap.meters))
 }

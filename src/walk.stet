@@ -13,21 +13,23 @@ pub data Route { line: List<Point>, turns: List<Turn> }
 // The run between two obstacles. It has two routes if it's just as short to go left as right.
 pub data Leg { routes: List<Route>, meters: F64, traps: List<Trap> }
 
-// One visit, and the leg that follows it unless it's the last. `through_meters` and `curve`
-// are about the obstacle itself.
-pub data Step { visit: Visit, through_meters: F64, curve: Turn?, leg: Leg? }
+// One visit, and the leg that follows it unless it's the last. `number` is the one that's typed for
+// the visit. `through_meters` and `curve` are about the obstacle itself.
+pub data Step { number: Int, visit: Visit, through_meters: F64, curve: Turn?, leg: Leg? }
 
-pub fn Step.meters(self) -> F64 { @through_meters + (@leg?.meters else 0.0) }
+// `steps` are in the order that the dog makes them, and `meters` is the whole length.
+pub data Walk { steps: List<Step>, meters: F64 }
 
-pub fn total_meters(steps: [Step]) -> F64 { steps.sum(step => step.meters()) }
+fn Step.meters(self) -> F64 { @through_meters + (@leg?.meters else 0.0) }
+
+fn total_meters(steps: [Step]) -> F64 { steps.sum(step => step.meters()) }
 
 // Every step but the last has a leg, whose traps are those that the dog sees from its way out.
-spec fn warns_rightly(course: Course, at: Size, leg: Leg?) -> Bool {
-  (some(visit), some(next)) =
-    (course.visits.get(at), course.visits.get(at + 1)) else return leg is none
-  obstacle = course.obstacles.get(visit.obstacle) else return false
-  way_out = if visit.side is :front { obstacle.back } else { obstacle.front }
-  leg is some(onward) and are_the_traps(onward.traps, course.obstacles, way_out, next)
+pub spec fn warns_rightly(course: Course, step: Step, following: Visit?) -> Bool {
+  next = following else return step.leg is none
+  obstacle = course.obstacles.get(step.visit.obstacle) else return false
+  way_out = if step.visit.side is :front { obstacle.back } else { obstacle.front }
+  step.leg is some(leg) and are_the_traps(leg.traps, course.obstacles, way_out, next)
 }
 
 // Neither the way in nor the way out is blocked by another obstacle.
@@ -51,98 +53,67 @@ spec fn leads_between(line: [Point], course: Course, visit: Visit, next: Visit) 
 }
 
 // The leg has a route, and each that it has leads on to the next visit.
-spec fn leads_on(course: Course, at: Size, leg: Leg?) -> Bool {
-  (some(visit), some(next)) =
-    (course.visits.get(at), course.visits.get(at + 1)) else return leg is none
-  leg is some(onward)
-    and onward.routes.size > 0
-    and every route in onward.routes { leads_between(route.line, course, visit, next) }
+pub spec fn leads_on(course: Course, step: Step, following: Visit?) -> Bool {
+  next = following else return step.leg is none
+  step.leg is some(leg)
+    and leg.routes.size > 0
+    and every route in leg.routes { leads_between(route.line, course, step.visit, next) }
 }
 
-pub fn steps(course: Course) -> List<Step> {
+// What's true of any walk, whatever the order of its visits: between two obstacles the path never
+// runs through one, and the dog is warned of just the traps that it sees.
+pub spec fn follows_the_rules(course: Course, steps: [Step]) -> Bool {
+  every at, step in steps {
+    next = steps.get(at + 1)?.visit
+    is_passable(course, step.visit)
+      and leads_on(course, step, next)
+      and warns_rightly(course, step, next)
+  }
+}
+
+// Walks the course forwards, from number 1.
+pub fn of(course: Course) -> Walk {
   // The dog makes every visit, in order, and no other.
   claim if succeeds {
-    result.size == course.visits.size
-      and every at in 0..result.size { result[at].visit == course.visits[at] }
-  }
-
-  claim if succeeds {
-    every at in 0..result.size { warns_rightly(course, at, result[at].leg) }
-  }
-
-  // Between two obstacles, the path never runs through one.
-  claim if succeeds {
-    every at in 0..result.size {
-      is_passable(course, result[at].visit) and leads_on(course, at, result[at].leg)
+    result.steps.size == course.visits.size and every at, step in result.steps {
+      step.number == at + 1 and step.visit == course.visits[at]
     }
   }
+
+  claim if succeeds { follows_the_rules(course, result.steps) }
+  claim if succeeds { identical(result.meters, total_meters(result.steps)) }
 
   ring = Ring(course.obstacles)
   check_entrances(course, ring)
-  List.filled_by(course.visits.size, at => step(course, ring, at))
-}
-
-// Returns the steps of a reversed course, with the distances that were measured forwards. Floats
-// that are added up in another order can round the other way.
-pub fn steps_back(reversed: Course, forwards: [Step]) -> List<Step> {
-  require forwards.size == reversed.visits.size
-
-  // Each obstacle and each leg is as long as it is forwards.
-  claim if succeeds {
-    result.size == forwards.size and every at, step in result {
-      before = forwards.size - 1 - at
-      identical(step.through_meters, forwards[before].through_meters)
-        and (before == 0 or identical(step.leg?.meters, forwards[before - 1].leg?.meters))
-    }
-  }
-
-  // The visits, the path and the traps follow the same rules as on any other walk.
-  claim if succeeds {
-    every at, step in result {
-      step.visit == reversed.visits[at]
-        and is_passable(reversed, step.visit)
-        and leads_on(reversed, at, step.leg)
-        and warns_rightly(reversed, at, step.leg)
-    }
-  }
-
-  afresh = steps(reversed)
-  last = afresh.size - 1
-  List.filled_by(afresh.size, at => Step {
-    ..afresh[at],
-    through_meters: forwards[last - at].through_meters,
-    leg: afresh[at].leg.map(leg => Leg {
-      ..leg,
-      meters: forwards[last - at - 1].leg?.meters else panic("only the last step has no leg"),
-    }),
-  })
+  steps = List.filled_by(course.visits.size, at => step(course, ring, at))
+  Walk { meters: total_meters(steps), steps }
 }
 
 fn step(course: Course, ring: Ring, at: Size) -> Step {
   proved require ring.obstacles == course.obstacles
 
   claim if succeeds {
-    result.visit == course.visits[at] and warns_rightly(course, at, result.leg)
+    result.visit == course.visits[at] and warns_rightly(course, result, course.visits.get(at + 1))
   }
 
-  claim if succeeds { leads_on(course, at, result.leg) }
+  claim if succeeds { leads_on(course, result, course.visits.get(at + 1)) }
 
   // The visit that comes next on the course is never among the traps.
   claim if succeeds and result.leg is some(onward) {
     every trap in onward.traps { trap.visit != course.visits[at + 1] }
   }
 
-  visit = course.visits[at]
-  through = course.obstacles[visit.obstacle].line_from(visit.side)
+  (number, visit) = (at + 1, course.visits[at])
+  through = course.line_through(visit)
   var leg: Leg? = none
   if course.visits.get(at + 1) is some(next) {
     leg = leg_between(course, ring, visit, next) else {
       cell = course.obstacles[next.obstacle].top_left()
-      fail BadMap { problems: [Problem { cell, mistake: :walled_off(at + 1) }] }
+      fail BadMap { problems: [Problem { cell, mistake: :walled_off(number) }] }
     }
   }
 
-  Step { visit, through_meters: line_meters(through), curve: turns.overall(through), leg }
+  Step { number, visit, through_meters: line_meters(through), curve: turns.overall(through), leg }
 }
 
 fn check_entrances(course: Course, ring: Ring) {
@@ -176,15 +147,23 @@ fn leg_between(course: Course, ring: Ring, visit: Visit, next: Visit) -> Leg? {
       and every route in leg.routes { leads_between(route.line, course, visit, next) }
   }
 
-  (way_out, way_in) = (course.way_out(visit), course.way_in(next))
-  found = routes.shortest(ring, way_out, way_in.gate).map(between => {
-    line = [way_out.point] + between + [way_in.point]
-    Route { line, turns: turns.along(line) }
-  })
-
+  found = routes_between(course, ring, visit, next)
   Leg {
     meters: try found.map(route => line_meters(route.line)).min(),
     routes: found,
-    traps: traps.ahead_of(ring, course.obstacles, way_out, next),
+    traps: traps.ahead_of(ring, course.obstacles, course.way_out(visit), next),
   }
+}
+
+// Returns the shortest routes from one visit to the next. There are none if it's walled off.
+pub fn routes_between(course: Course, ring: Ring, visit: Visit, next: Visit) -> List<Route> {
+  proved require ring.obstacles == course.obstacles
+
+  claim every route in result { leads_between(route.line, course, visit, next) }
+
+  (way_out, way_in) = (course.way_out(visit), course.way_in(next))
+  routes.shortest(ring, way_out, way_in.gate).map(between => {
+    line = [way_out.point] + between + [way_in.point]
+    Route { line, turns: turns.along(line) }
+  })
 }

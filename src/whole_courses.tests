@@ -142,9 +142,7 @@ test "on a cramped map, the path is clear and mirroring only swaps left and righ
   shown = picture.lines().map(line => line.cut(':').1 else "").join("")
   expect shown.bytes.filter(byte => not " .!<>^v".has(byte))
     == text.bytes.filter(byte => not " \n".has(byte))
-  expect report.describe(numbered, steps, walk.total_meters(steps))
-    .lines()[steps.size]
-    .contains("finish")
+  expect report.describe(numbered, walk.of(numbered)).lines()[steps.size].contains("finish")
 }
 
 test "among long bars, the mirror image has the same traps" (seed: u32) {
