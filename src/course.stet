@@ -1,7 +1,8 @@
 // Gives each number its obstacle and its side, and puts the visits in order.
 import ./geometry { Cell, Point, distance_squared }
-import ./obstacles { Entrance, Obstacle, Side, runs_from_letter }
+import ./obstacles { Entrance, Obstacle, Side }
 import ./problems { BadMap, Problem, fail_if_any }
+import ./shapes { runs_from_letter }
 import ./sheet { Label, Sheet }
 
 // `obstacle` is a position in the course's list. The side belongs to the visit and not to the
@@ -409,28 +410,28 @@ pub fn read(sheet: Sheet) -> Course {
 
   // There's no visit beyond those, and the obstacles are all that the map shows.
   claim if succeeds {
-    obstacles.recognize(sheet.symbols) returns shapes
-      and result.obstacles == shapes
+    shapes.recognize(sheet.symbols) returns recognized
+      and result.obstacles == recognized
       and every at in 0..result.visits.size { is_typed(at + 1, sheet.labels) }
   }
 
   // Once the shapes are sound, every number that could belong to two of them is reported as such.
-  claim if obstacles.recognize(sheet.symbols) returns shapes {
+  claim if shapes.recognize(sheet.symbols) returns recognized {
     every label in sheet.labels {
-      if is_ambiguous(label, shapes) {
+      if is_ambiguous(label, recognized) {
         fails BadMap(bad) and any problem in bad.problems { reports_ambiguity(problem, label) }
       }
     }
   }
 
   // A map whose numbers are all clear and count up from 1 is never refused.
-  claim if obstacles.recognize(sheet.symbols) returns shapes
+  claim if shapes.recognize(sheet.symbols) returns recognized
       and counts_up(sheet.labels)
-      and every label in sheet.labels { is_clear(label, shapes) } {
+      and every label in sheet.labels { is_clear(label, recognized) } {
     succeeds
   }
 
-  found = obstacles.recognize(sheet.symbols)
+  found = shapes.recognize(sheet.symbols)
   visits = visits_of(sheet.labels, found)
   Course { obstacles: found, visits: running_order(sheet.labels).map(at => visits[at]) }
 }

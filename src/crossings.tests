@@ -4,8 +4,9 @@ import server/scenarios
 import ./geometry { Cell, Point }
 import ./helpers { expect_mouth, headings, messages, recognized, walked }
 import ./main { expect_refused, printed }
-import ./obstacles { Obstacle, recognize }
+import ./obstacles { Obstacle }
 import ./problems { BadMap }
+import ./shapes { recognize }
 import ./sheet { Symbol }
 
 // Returns each obstacle's kind, how many characters it has, and how many it runs through.

@@ -4,10 +4,11 @@ import ./course { Course }
 import ./geometry { Cell, Point }
 import ./obstacles { Entrance, Obstacle }
 import ./problems { BadMap }
+import ./shapes
 import ./sheet
 import ./walk { Step }
 
-pub fn recognized(text: Str) -> List<Obstacle> { obstacles.recognize(sheet.read(text).symbols) }
+pub fn recognized(text: Str) -> List<Obstacle> { shapes.recognize(sheet.read(text).symbols) }
 
 pub fn course_of(text: Str) -> Course { course.read(sheet.read(text)) }
 

@@ -3,6 +3,7 @@ import ./geometry { Cell }
 import ./helpers { recognized }
 import ./models
 import ./problems { BadMap }
+import ./shapes
 import ./sheet { Symbol }
 
 // Returns the routes from the back of the map's first obstacle.
@@ -98,13 +99,13 @@ fn expect_plain_routes(seed: u32, most: Int) {
 
   // Bars that cross are refused, so one of their characters is stood upright. It fills the same
   // cell.
-  found = obstacles.recognize(symbols) catch BadMap(bad) {
+  found = shapes.recognize(symbols) catch BadMap(bad) {
     for problem in bad.problems {
       expect problem.mistake is :clash(_, _)
       symbols[problem.cell else panic("a crossing has a place")] = :upright_bar
     }
 
-    obstacles.recognize(symbols)
+    shapes.recognize(symbols)
   }
 
   ring = Ring(found)
@@ -146,7 +147,7 @@ test "among a few bars, where ties are common, both ways are found" (seed: u32) 
 // Somewhere behind a bar, the two ways round it are equally long. Near there, a hair decides.
 test "to every point behind a bar, the shorter way round is taken, or both if they're equal" {
   map = sheet.read(each("\n\n    /\n   /\n  /", "\n\n   |\n   |", "\n\n\n  ---"))
-  ring = Ring(obstacles.recognize(map.symbols))
+  ring = Ring(shapes.recognize(map.symbols))
   gate = Point { x: each(0..8), y: each(0, 1) }
   way_out = Entrance { point: gate.minus(Point { x: 2, y: 0 }), gate }
   for x in 0..2 * size {

@@ -2,6 +2,7 @@ import server/scenarios { run_command }
 import ./geometry { Cell, Point }
 import ./helpers { course_of }
 import ./main { printed, with_tool }
+import ./shapes
 import ./sheet { Symbol }
 
 // Returns the traps after number 1, each as its kind and its distance.
@@ -111,7 +112,7 @@ test "a slanted end is a trap unless it has a character in front, or one on each
   if on_one_side { symbols[end.shifted(rows, 0)] = :upright_bar }
   if on_the_other { symbols[end.shifted(0, columns)] = :level_bar }
 
-  found = obstacles.recognize(symbols)
+  found = shapes.recognize(symbols)
   way_out = Entrance {
     point: end.shifted(4 * rows, 4 * columns).center(),
     gate: end.shifted(3 * rows, 3 * columns).center(),

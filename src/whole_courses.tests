@@ -6,6 +6,7 @@ import ./helpers { mirrored, pairs, walked, walked_back }
 import ./maps { barred_map, cramped_map, mixed_map, tidy_map }
 import ./models
 import ./report
+import ./shapes
 import ./sheet
 import ./turns { Hand, Turn }
 import ./obstacles { Obstacle }
@@ -248,5 +249,5 @@ test "a map that's its own mirror image has no favorite side" {
 // Otherwise `walk --mirror` could list two equally near traps in another order than `walk` does.
 test "a mirrored map has the same obstacles, in the same order, as its text" (seed: u32) {
   image = sheet.read(tidy_map(seed).0).mirrored()
-  expect obstacles.recognize(image.symbols) == obstacles.recognize(sheet.read(image.text()).symbols)
+  expect shapes.recognize(image.symbols) == shapes.recognize(sheet.read(image.text()).symbols)
 }
