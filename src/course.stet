@@ -1,8 +1,9 @@
 // Gives each number its obstacle and its side, and puts the visits in order.
 import ./geometry { Cell, Point, distance_squared }
+import ./letters { runs_from_letter }
 import ./obstacles { Entrance, Obstacle, Side }
 import ./problems { BadMap, Problem, fail_if_any }
-import ./shapes { runs_from_letter }
+import ./shapes
 import ./sheet { Label, Sheet }
 
 // `obstacle` is a position in the course's list. The side belongs to the visit and not to the

@@ -33,6 +33,11 @@ pub fn messages<T>(stage: fn(Str) -> T fails BadMap, text: Str) -> List<Text> {
   []
 }
 
+// Takes each cell as its row and its column.
+pub fn cells(places: [(Int, Int)]) -> List<Cell> {
+  places.map(((row, column)) => Cell { row, column })
+}
+
 // The steps to a cell's eight neighbors, as rows and columns, going clockwise from the east.
 pub const headings: [(Int, Int); 8] = [
   (0, 1),

@@ -5,9 +5,9 @@ import system
 import ./backwards
 import ./course { Course }
 import ./drawing
+import ./letters { runs_from_letter }
 import ./problems { BadMap }
 import ./report
-import ./shapes { runs_from_letter }
 import ./sheet { Sheet }
 import ./walk { Walk }
 

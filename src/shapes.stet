@@ -1,43 +1,10 @@
 // Follows the shapes that a sheet's symbols make, and turns each into an obstacle.
 import ./conflicts
 import ./geometry { Cell, Point, midpoint }
+import ./letters { has_letter_in_front }
 import ./obstacles { Entrance, Kind, Obstacle }
 import ./problems { Problem, fail_if_any }
 import ./sheet { Symbol }
-
-// The entrance is on the outer edge of `end`, and faces straight away from `inner`.
-spec fn is_mouth(entrance: Entrance, end: Cell, inner: Cell) -> Bool {
-  (rows, columns) = (end.row - inner.row, end.column - inner.column)
-  entrance.point.x == 2 * end.column + columns
-    and entrance.point.y == 4 * end.row + 2 * rows
-    and entrance.gate.x == 2 * (end.column + columns)
-    and entrance.gate.y == 4 * (end.row + rows)
-}
-
-// The way in is at the end where a seesaw's `S` or a long jump's `L` is typed, and the way out is
-// at the other.
-pub spec fn runs_from_letter(
-  way_in: Entrance,
-  way_out: Entrance,
-  obstacle: Obstacle,
-  symbols: Map<Cell, Symbol>,
-) -> Bool {
-  cells = obstacle.cells
-  last = cells.size - 1
-  last >= 1
-    and (if obstacle.kind is :seesaw {
-      symbols.get(cells[0]) is some(:seesaw)
-    } else {
-      symbols.get(cells[0]) is some(:long_jump)
-    })
-    and is_mouth(way_in, cells[0], cells[1])
-    and is_mouth(way_out, cells[last], cells[last - 1])
-}
-
-spec fn has_letter_in_front(obstacle: Obstacle, symbols: Map<Cell, Symbol>) -> Bool {
-  obstacle.kind is not :seesaw | :long_jump
-    or runs_from_letter(obstacle.front, obstacle.back, obstacle, symbols)
-}
 
 // A tunnel passes under a ramp's character, between two of its own.
 type Crossing { under: Cell, mouths: List<Cell> }
@@ -62,7 +29,7 @@ pub fn recognize(symbols: Map<Cell, Symbol>) -> List<Obstacle> {
 
   claim if succeeds { conflicts.are_all_apart(result) }
 
-  var layout = Layout { symbols, strokes: strokes_of(symbols) }
+  var layout = Layout { symbols, strokes: letters.strokes_of(symbols) }
   var found = List<(Cell, Obstacle)>(), problems = List<Problem>(), seen = Set<Cell>()
 
   // The tunnels come last, since they can't be followed until the ramps over them are known.
@@ -87,52 +54,6 @@ pub fn recognize(symbols: Map<Cell, Symbol>) -> List<Obstacle> {
   obstacles = found.map(((_, obstacle)) => obstacle)
   fail_if_any(problems + conflicts.cut_tunnels(obstacles) + conflicts.clashes(obstacles))
   obstacles
-}
-
-// Returns the symbols with each letter replaced by the one that it stands in for, so that a shape
-// is made of a single symbol. A letter that's the middle of no bar, or of several, stays as it is.
-fn strokes_of(symbols: Map<Cell, Symbol>) -> Map<Cell, Symbol> {
-  var strokes = copy symbols
-  for cell, symbol in symbols {
-    match symbol {
-      :seesaw | :long_jump => strokes[cell] = :plank
-      :tyre | :wall if bars_centered_on(symbols, cell) is [bar] => strokes[cell] = bar
-      else => {}
-    }
-  }
-
-  strokes
-}
-
-// Returns the symbol of each bar that runs equally far on both sides of the cell.
-fn bars_centered_on(symbols: Map<Cell, Symbol>, cell: Cell) -> List<Symbol> {
-  bars: List<(Symbol, Int, Int)> = [
-    (:level_bar, 0, 1),
-    (:upright_bar, 1, 0),
-    (:rising_bar, 1, -1),
-    (:falling_bar, 1, 1),
-  ]
-  bars.filter_map(((bar, rows, columns)) => {
-    arm = count_beyond(symbols, cell, bar, rows, columns)
-    if arm > 0 and arm == count_beyond(symbols, cell, bar, -rows, -columns) { bar } else { none }
-  })
-}
-
-// Counts how many times `symbol` follows the cell, in steps of `rows` and `columns`.
-fn count_beyond(
-  symbols: Map<Cell, Symbol>,
-  cell: Cell,
-  symbol: Symbol,
-  rows: Int,
-  columns: Int,
-) -> Int {
-  var count = 0, next = cell.shifted(rows, columns)
-  while symbols.get(next) == symbol {
-    count += 1
-    next = next.shifted(rows, columns)
-  }
-
-  count
 }
 
 // Returns the neighbors that carry on the shape at `cell`.
@@ -240,15 +161,9 @@ fn Layout.follow(self, cells: [Cell], name: Text?) -> List<Cell> {
 fn name_of(symbols: Map<Cell, Symbol>, shape: [Cell]) -> Text? {
   match symbols[shape[0]] {
     :weave => "weave"
-    :plank | :seesaw | :long_jump => plank_name(symbols, shape)
+    :plank | :seesaw | :long_jump => letters.plank_name(symbols, shape)
     else => none
   }
-}
-
-fn plank_name(symbols: Map<Cell, Symbol>, shape: [Cell]) -> Text {
-  has_s = shape.any(cell => symbols[cell] is :seesaw)
-  has_l = shape.any(cell => symbols[cell] is :long_jump)
-  if has_s == has_l { "seesaw or long jump" } else if has_s { "seesaw" } else { "long jump" }
 }
 
 fn Layout.obstacle_of(self, shape: [Cell]) -> Obstacle {
@@ -268,7 +183,7 @@ fn Layout.obstacle_of(self, shape: [Cell]) -> Obstacle {
     :ramp => chain_obstacle(:ramp, cells, name)
     :weave => chain_obstacle(:weave, cells, name)
     :plank | :seesaw | :long_jump => one_way_obstacle(@symbols, cells)
-    :tyre | :wall => fail off_middle(@symbols, cells[0])
+    :tyre | :wall => fail letters.off_middle(@symbols, cells[0])
     :ground => panic("ground isn't a shape")
   }
 }
@@ -277,49 +192,19 @@ fn Layout.obstacle_of(self, shape: [Cell]) -> Obstacle {
 fn one_way_obstacle(symbols: Map<Cell, Symbol>, cells: [Cell]) -> Obstacle {
   claim if succeeds { has_letter_in_front(result, symbols) }
 
-  name = plank_name(symbols, cells)
-  letter = match cells.filter(cell => symbols[cell] is not :plank) {
-    [] => fail Problem { cell: cells[0], mistake: :no_letter }
-    [only] => only
-    [_, second, ..] => fail Problem { cell: second, mistake: :second_letter(name) }
-  }
-
-  onward = if cells[0] == letter { copy cells } else { cells.reversed() }
-  if onward[0] != letter { fail Problem { cell: letter, mistake: :letter_inside(name) } }
-  chain_obstacle(kind_of_letter(symbols[letter]), onward, name)
+  onward = letters.from_letter(symbols, cells)
+  chain_obstacle(letters.kind_of(symbols[onward[0]]), onward, letters.plank_name(symbols, cells))
 }
 
 // `across` is at right angles to the bar, and reaches from its middle into the next cell.
 fn bar_obstacle(symbols: Map<Cell, Symbol>, cells: [Cell], across: Point) -> Obstacle {
   point = midpoint(cells[0], cells[cells.size - 1])
-  var kind = Kind.jump
-  for cell in cells.filter(cell => symbols[cell] is :tyre | :wall) {
-    // In `-@-W-` each letter has one `-` on either side, but it's all one bar.
-    if cell.center() != point { fail off_middle(symbols, cell) }
-    kind = kind_of_letter(symbols[cell])
-  }
-
   Obstacle {
-    kind,
+    kind: letters.kind_of_bar(symbols, cells, point),
     cells,
     track: [],
     front: Entrance { point, gate: point.minus(across) },
     back: Entrance { point, gate: point.plus(across) },
-  }
-}
-
-fn off_middle(symbols: Map<Cell, Symbol>, cell: Cell) -> Problem {
-  letter = symbols[cell]
-  Problem { cell, mistake: :off_middle(kind_of_letter(letter).title, letter.character) }
-}
-
-fn kind_of_letter(letter: Symbol) -> Kind {
-  match letter {
-    :tyre => :tyre
-    :wall => :wall
-    :seesaw => :seesaw
-    :long_jump => :long_jump
-    else => panic("only these letters name a kind")
   }
 }
 
