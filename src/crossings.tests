@@ -1,13 +1,9 @@
-// Checks the tunnels that run under ramps.
 import random
 import server/scenarios
-import ./geometry { Cell, Point }
 import ./helpers { expect_mouth, headings, messages, recognized, walked }
 import ./main { expect_refused, printed }
-import ./obstacles { Obstacle }
 import ./problems { BadMap }
 import ./shapes { recognize }
-import ./sheet { Symbol }
 
 // Returns each obstacle's kind, how many characters it has, and how many it runs through.
 fn sizes(text: Str) -> List<(obstacles.Kind, Int, Int)> {

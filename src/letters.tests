@@ -2,7 +2,7 @@ import server/scenarios { CommandResult, run_command }
 import ./helpers { cells, messages, recognized }
 import ./main { with_tool }
 
-test "a tyre or a wall is crossed just as a jump with the same bar is" {
+test "a tyre or a wall is taken just as a jump with the same bar is" {
   (letter, kind) = each(("@", Kind.tyre), ("W", Kind.wall))
   (picture, bar) =
     each(("--?--", "-"), ("|\n?\n|", "|"), ("  /\n ?\n/", "/"), ("\\\n ?\n  \\", "\\"))

@@ -124,7 +124,7 @@ pub fn barred_map(seed: u32) -> Text { scattered_map(seed, add_bar) }
 // This has weaves, seesaws, long jumps, tyres, walls and tunnels under ramps, close together.
 pub fn mixed_map(seed: u32) -> Text { scattered_map(seed, add_any_kind) }
 
-// This has slanted obstacles that nearly cross, and tunnels that do cross ramps.
+// This has slanted obstacles that nearly clash, and tunnels that make an X with a ramp.
 pub fn slanted_map(seed: u32) -> Text { scattered_map(seed, add_slanted_pair) }
 
 // Scatters numbers and shapes over a small map, and keeps each that leaves it valid. Most of the

@@ -1,7 +1,7 @@
 // The kinds of obstacle, and where each one lies and is entered.
 import ./geometry { Cell, Point }
 
-// A bar is crossed from side to side. Anything else is a chain, which is run from end to end. A
+// A bar is taken from side to side. Anything else is a chain, which is run from end to end. A
 // one-way chain is entered only at its letter.
 pub table Kind | title: Str  | is_bar: Bool | is_one_way: Bool {
   jump         | "jump"      | true         | false

@@ -97,12 +97,12 @@ fn expect_plain_routes(seed: u32, most: Int) {
     symbols[Cell { row: rng.below(size), column: rng.below(size) }] = bars[rng.below(4)]
   }
 
-  // Bars that cross are refused, so one of their characters is stood upright. It fills the same
+  // Bars that clash are refused, so one of their characters is stood upright. It fills the same
   // cell.
   found = shapes.recognize(symbols) catch BadMap(bad) {
     for problem in bad.problems {
       expect problem.mistake is :clash(_, _)
-      symbols[problem.cell else panic("a crossing has a place")] = :upright_bar
+      symbols[problem.cell else panic("a clash has a place")] = :upright_bar
     }
 
     shapes.recognize(symbols)
@@ -161,7 +161,7 @@ test "to every point behind a bar, the shorter way round is taken, or both if th
 // sooner.
 test "the way that turns left sooner is the left one" { expect_plain_routes(2636136141, most: 35) }
 
-// With this seed two of the scattered bars cross.
-test "bars that cross don't stop the search for routes being tried" {
+// With this seed two of the scattered bars clash.
+test "bars that clash don't stop the search for routes being tried" {
   expect_plain_routes(3783283122, most: 35)
 }

@@ -1,20 +1,15 @@
 // Follows the shapes that a sheet's symbols make, and turns each into an obstacle.
-import ./conflicts
+import ./clashes
+import ./crossings { Crossings }
 import ./geometry { Cell, Point, midpoint }
 import ./letters { has_letter_in_front }
+import ./links
 import ./obstacles { Entrance, Kind, Obstacle }
 import ./problems { Problem, fail_if_any }
 import ./sheet { Symbol }
 
-// A tunnel passes under a ramp's character, between two of its own.
-type Crossing { under: Cell, mouths: List<Cell> }
-
-// A sheet's symbols, and how they join up. Each crossing is listed at all three of its characters.
-type Layout {
-  symbols: read Map<Cell, Symbol>,
-  strokes: Map<Cell, Symbol>,
-  crossings: Map<Cell, List<Crossing>> = Map(),
-}
+// A sheet's symbols, and how they join up.
+type Layout { symbols: read Map<Cell, Symbol>, strokes: Map<Cell, Symbol>, crossings: Crossings }
 
 // Returns the obstacles in reading order.
 pub fn recognize(symbols: Map<Cell, Symbol>) -> List<Obstacle> {
@@ -24,12 +19,12 @@ pub fn recognize(symbols: Map<Cell, Symbol>) -> List<Obstacle> {
 
   // No tunnel is cut short by a ramp, and nothing runs through anything but a tunnel under one.
   claim if succeeds {
-    every obstacle in result { conflicts.is_whole(obstacle, result) }
+    every obstacle in result { crossings.is_whole(obstacle, result) }
   }
 
-  claim if succeeds { conflicts.are_all_apart(result) }
+  claim if succeeds { clashes.are_all_apart(result) }
 
-  var layout = Layout { symbols, strokes: letters.strokes_of(symbols) }
+  var layout = Layout { symbols, strokes: letters.strokes_of(symbols), crossings: Crossings() }
   var found = List<(Cell, Obstacle)>(), problems = List<Problem>(), seen = Set<Cell>()
 
   // The tunnels come last, since they can't be followed until the ramps over them are known.
@@ -46,79 +41,20 @@ pub fn recognize(symbols: Map<Cell, Symbol>) -> List<Obstacle> {
       continue
     }
 
-    if obstacle.kind is :ramp { layout.add_crossings(obstacle.cells) }
+    if obstacle.kind is :ramp { layout.crossings.add_under(layout.strokes, obstacle.cells) }
     found.push((start, obstacle))
   }
 
   found.sort_by(((start, _)) => start)
   obstacles = found.map(((_, obstacle)) => obstacle)
-  fail_if_any(problems + conflicts.cut_tunnels(obstacles) + conflicts.clashes(obstacles))
+  fail_if_any(problems + crossings.cut_tunnels(obstacles) + clashes.among(obstacles))
   obstacles
-}
-
-// Returns the neighbors that carry on the shape at `cell`.
-fn links(strokes: Map<Cell, Symbol>, cell: Cell) -> List<Cell> {
-  symbol = strokes[cell]
-  neighbors: List<Cell> = match symbol {
-    :ground | :tyre | :wall => []
-    :level_bar => [cell.shifted(0, -1), cell.shifted(0, 1)]
-    :upright_bar => [cell.shifted(-1, 0), cell.shifted(1, 0)]
-    :rising_bar => [cell.shifted(-1, 1), cell.shifted(1, -1)]
-    :falling_bar => [cell.shifted(-1, -1), cell.shifted(1, 1)]
-    :tunnel | :ramp | :weave | :plank | :seesaw | :long_jump => chain_neighbors(strokes, cell)
-  }
-
-  neighbors.filter(neighbor => strokes.get(neighbor) == symbol)
-}
-
-// A chain can go on in any direction. But where it turns a square corner, the diagonal across that
-// corner isn't a second way through.
-fn chain_neighbors(strokes: Map<Cell, Symbol>, cell: Cell) -> List<Cell> {
-  var neighbors =
-    [(-1, 0), (1, 0), (0, -1), (0, 1)].map(((rows, columns)) => cell.shifted(rows, columns))
-  for (rows, columns) in [(-1, -1), (-1, 1), (1, -1), (1, 1)] {
-    corners = [cell.shifted(rows, 0), cell.shifted(0, columns)]
-    if corners.all(corner => strokes.get(corner) != strokes[cell]) {
-      neighbors.push(cell.shifted(rows, columns))
-    }
-  }
-
-  neighbors
-}
-
-// Joins the pieces of tunnel that pass under this ramp, anywhere but at its ends.
-fn Layout.add_crossings(edit self, ramp: [Cell]) {
-  ramp_cells = Set.of(ramp)
-  for under in ramp[1..ramp.size - 1] {
-    for (rows, columns) in [(0, 1), (1, 0), (1, -1), (1, 1)] {
-      mouths = [under.shifted(-rows, -columns), under.shifted(rows, columns)]
-      if not mouths.all(cell => leads_under(@strokes, cell, ramp_cells)) { continue }
-      for cell in [under, mouths[0], mouths[1]] {
-        @crossings.get_or_insert(cell, []).push(Crossing { under, mouths })
-      }
-    }
-  }
-}
-
-// Whether the cell is an `o` that's alone, or is a mouth that faces a character of the ramp.
-fn leads_under(strokes: Map<Cell, Symbol>, cell: Cell, ramp: Set<Cell>) -> Bool {
-  strokes.get(cell) is some(:tunnel) and match links(strokes, cell) {
-    [] => true
-    [inner] => ramp.has(cell.beyond(inner))
-    else => false
-  }
 }
 
 // Returns the cells that a shape made of `stroke` goes on to from this one. Only a tunnel goes on
 // through a cell that isn't its own.
 fn Layout.onward(self, stroke: Symbol, cell: Cell) -> List<Cell> {
-  if stroke is not :tunnel { return links(@strokes, cell) }
-  crossings = @crossings.get(cell) else return links(@strokes, cell)
-  if @strokes[cell] is :ramp {
-    crossings.flat_map(crossing => crossing.mouths)
-  } else {
-    links(@strokes, cell) + crossings.map(crossing => crossing.under)
-  }
+  if stroke is :tunnel { @crossings.tunnel_links(@strokes, cell) } else { links.of(@strokes, cell) }
 }
 
 // Returns the cells that a shape runs through, in reading order. The first is always its own.
@@ -141,7 +77,7 @@ fn Layout.connected_cells(self, start: Cell) -> List<Cell> {
 fn Layout.follow(self, cells: [Cell], name: Text?) -> List<Cell> {
   stroke = @strokes[cells[0]]
   for cell in cells {
-    if @crossings.get(cell) is some([_, _, ..]) { fail Problem { cell, mistake: :two_crossings } }
+    if @crossings.has_two_at(cell) { fail Problem { cell, mistake: :two_crossings } }
     if @onward(stroke, cell).size > 2 { fail Problem { cell, mistake: :fork(name) } }
   }
 

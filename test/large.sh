@@ -67,7 +67,7 @@ awk 'BEGIN { print "1 |"; for (n = 0; n < 100000; n++) print ""; for (n = 0; n <
 "$PROGRAM" mirror sparse > out
 test "$(tail -n 1 out)" = '| 2'
 
-# A zigzag tunnel of 100,000 characters that crosses nothing, and then one that crosses 50,000 jumps.
+# A zigzag tunnel of 100,000 characters on its own, and then one that clashes with 50,000 jumps.
 awk 'BEGIN { printf "1 "; for (n = 0; n < 50000; n++) printf "o "; printf "\n  "; for (n = 0; n < 50000; n++) printf " o"; print "" }' > zigzag
 "$PROGRAM" walk zigzag > out
 grep -q '^ 1  tunnel 111803.4 m  NW  *finish$' out

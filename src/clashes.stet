@@ -1,20 +1,8 @@
-// Finds the obstacles that are each well drawn, but can't be built together.
-import ./geometry { Cell, Point }
-import ./obstacles { Kind, Obstacle, Side }
+// A clash is where two slanted obstacles make an X between their characters. It's refused, unless
+// one is a tunnel and the other a ramp.
+import ./geometry { Cell }
+import ./obstacles { Kind, Obstacle }
 import ./problems { Problem }
-
-spec fn is_on_ramp(point: Point, obstacles: [Obstacle]) -> Bool {
-  any ramp in obstacles {
-    ramp.kind is :ramp and any cell in ramp.cells { cell.center() == point }
-  }
-}
-
-// A tunnel that heads into a ramp comes out on the other side, and doesn't end there.
-pub spec fn is_whole(obstacle: Obstacle, obstacles: [Obstacle]) -> Bool {
-  obstacle.kind is not :tunnel
-    or not is_on_ramp(obstacle.front.gate, obstacles)
-      and not is_on_ramp(obstacle.back.gate, obstacles)
-}
 
 // The obstacle slants from one character to the next through the middle of four, of which `first`
 // is the top left. A tunnel does so on its way under a ramp too.
@@ -29,7 +17,7 @@ spec fn slants_through(obstacle: Obstacle, first: Cell) -> Bool {
   }
 }
 
-// The two don't cross between characters, unless one is a tunnel and the other a ramp.
+// The two make no X, unless one is a tunnel and the other a ramp.
 spec fn are_apart(a: Obstacle, b: Obstacle) -> Bool {
   a.kind is :tunnel and b.kind is :ramp
     or a.kind is :ramp and b.kind is :tunnel
@@ -42,39 +30,8 @@ pub spec fn are_all_apart(obstacles: [Obstacle]) -> Bool {
   }
 }
 
-// Reports each mouth of a tunnel that has a ramp straight ahead.
-pub fn cut_tunnels(obstacles: [Obstacle]) -> List<Problem> {
-  claim result.is_empty() == every obstacle in obstacles { is_whole(obstacle, obstacles) }
-
-  ramps = ramp_centers(obstacles)
-  var problems = List<Problem>()
-  for done, tunnel in obstacles {
-    invariant problems.is_empty() == every at in 0..done { is_whole(obstacles[at], obstacles) }
-
-    if tunnel.kind is not :tunnel { continue }
-    for side in [Side.front, Side.back] {
-      if ramps.has(tunnel.entrance(side).gate) {
-        problems.push(Problem { cell: tunnel.cell_at(side), mistake: :cut_by_ramp })
-      }
-    }
-  }
-
-  problems
-}
-
-fn ramp_centers(obstacles: [Obstacle]) -> Set<Point> {
-  claim every point: Point { result.has(point) == is_on_ramp(point, obstacles) }
-
-  var centers = Set<Point>()
-  for ramp in obstacles {
-    if ramp.kind is :ramp { centers.extend(ramp.cells.map(cell => cell.center())) }
-  }
-
-  centers
-}
-
-// Reports each place where two obstacles cross between characters, which only slanted ones can do.
-pub fn clashes(obstacles: [Obstacle]) -> List<Problem> {
+// Reports each clash, at the first of the four characters round it.
+pub fn among(obstacles: [Obstacle]) -> List<Problem> {
   claim if result.is_empty() { are_all_apart(obstacles) }
 
   var slants = Slants { kinds: Map() }, problems = List<Problem>()
