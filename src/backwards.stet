@@ -30,10 +30,7 @@ pub fn refuse_one_way(course: Course) {
 
     obstacle = course.obstacles[visit.obstacle]
     if obstacle.kind.is_one_way {
-      problems.push(Problem {
-        cell: obstacle.top_left(),
-        mistake: :one_way(at + 1, obstacle.kind.title),
-      })
+      problems.push(Problem { cell: obstacle.top_left(), mistake: :one_way(at + 1, obstacle.kind) })
     }
   }
 

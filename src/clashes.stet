@@ -97,5 +97,5 @@ fn Slants.clash(self, cell: Cell, kind: Kind) -> Problem? {
 
   kinds = try @kinds.get(cell)
   other = try kinds.first_where(other => (other, kind) is not (:tunnel, :ramp) | (:ramp, :tunnel))
-  Problem { cell, mistake: :clash(other.title, kind.title) }
+  Problem { cell, mistake: :clash(other, kind) }
 }

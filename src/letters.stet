@@ -75,26 +75,31 @@ pub fn kind_of_bar(symbols: Map<Cell, Symbol>, cells: [Cell], middle: Point) -> 
 
 pub fn off_middle(symbols: Map<Cell, Symbol>, cell: Cell) -> Problem {
   letter = symbols[cell]
-  Problem { cell, mistake: :off_middle(kind_of(letter).title, letter.character) }
+  Problem { cell, mistake: :off_middle(kind_of(letter), letter.character) }
 }
 
-pub fn plank_name(symbols: Map<Cell, Symbol>, shape: [Cell]) -> Text {
-  has_s = shape.any(cell => symbols[cell] is :seesaw)
-  has_l = shape.any(cell => symbols[cell] is :long_jump)
-  if has_s == has_l { "seesaw or long jump" } else if has_s { "seesaw" } else { "long jump" }
+// Returns the kinds that a shape of planks could be. Only one sort of letter settles it.
+pub fn kinds_of_planks(symbols: Map<Cell, Symbol>, cells: [Cell]) -> List<Kind> {
+  has_s = cells.any(cell => symbols[cell] is :seesaw)
+  has_l = cells.any(cell => symbols[cell] is :long_jump)
+  if has_s == has_l { [:seesaw, :long_jump] } else if has_s { [:seesaw] } else { [:long_jump] }
 }
 
 // Returns the cells of a seesaw or a long jump, beginning with its letter.
 pub fn from_letter(symbols: Map<Cell, Symbol>, cells: [Cell]) -> List<Cell> {
-  name = plank_name(symbols, cells)
   letter = match cells.filter(cell => symbols[cell] is not :plank) {
     [] => fail Problem { cell: cells[0], mistake: :no_letter }
     [only] => only
-    [_, second, ..] => fail Problem { cell: second, mistake: :second_letter(name) }
+    [_, second, ..] => {
+      fail Problem { cell: second, mistake: :second_letter(kinds_of_planks(symbols, cells)) }
+    }
   }
 
   onward = if cells[0] == letter { copy cells } else { cells.reversed() }
-  if onward[0] != letter { fail Problem { cell: letter, mistake: :letter_inside(name) } }
+  if onward[0] != letter {
+    fail Problem { cell: letter, mistake: :letter_inside(kind_of(symbols[letter])) }
+  }
+
   onward
 }
 

@@ -1,22 +1,23 @@
 // The mistakes that a map can have, and how each is explained to its author.
 import ./geometry { Cell }
+import ./obstacles { Kind }
 
-// `kind` names the obstacle that a chain of characters was meant to be. Tunnels and ramps have
-// none, since they share their messages.
+// `could_be` has each kind that a shape may have been meant as. That's just one, unless it's planks
+// with neither an `S` nor an `L`, or with both.
 pub type Mistake =
   | unknown_character(Char)
   | bad_number(Text)
-  | fork(kind: Text?)
+  | fork(could_be: List<Kind>)
   | two_crossings
   | cut_by_ramp
-  | clash(kind: Text, other_kind: Text)
-  | ring(kind: Text?)
-  | too_short(kind: Text?)
-  | bent(kind: Text?)
+  | clash(Kind, Kind)
+  | ring(could_be: List<Kind>)
+  | too_short(Kind)
+  | bent(Kind)
   | no_letter
-  | second_letter(kind: Text)
-  | letter_inside(kind: Text)
-  | off_middle(kind: Text, letter: Char)
+  | second_letter(could_be: List<Kind>)
+  | letter_inside(Kind)
+  | off_middle(kind: Kind, letter: Char)
   | stray(label: Text)
   | ambiguous(label: Text, obstacles: List<Text>)
   | unclear_side(label: Text, obstacle: Text)
@@ -27,7 +28,7 @@ pub type Mistake =
   | no_way_in(number: Int)
   | no_way_out(number: Int)
   | walled_off(from_number: Int)
-  | one_way(number: Int, kind: Text)
+  | one_way(number: Int, kind: Kind)
 
 // A mistake in the map as a whole has no cell.
 pub data Problem { cell: Cell?, mistake: Mistake }
@@ -53,6 +54,17 @@ pub fn Problem.message(self) -> Text {
   if @cell is some(cell) { "{cell.place()}: {explanation}" } else { explanation }
 }
 
+fn title(could_be: [Kind]) -> Text { could_be.map(kind => "{kind.title}").join(" or ") }
+
+// Tunnels and ramps share some of their messages, which name them both.
+fn shared_title(could_be: [Kind]) -> Text {
+  if could_be is [:tunnel | :ramp] {
+    "{Kind.tunnel.title} or a {Kind.ramp.title}"
+  } else {
+    title(could_be)
+  }
+}
+
 fn explain(mistake: Mistake) -> Text {
   match mistake {
     :unknown_character('\t') => "a tab has no fixed width, so use spaces"
@@ -60,20 +72,23 @@ fn explain(mistake: Mistake) -> Text {
       "'{character}' (U+{Int(character).hex(4).upper_ascii()}) isn't a map symbol; a note's line begins with ;"
     }
     :bad_number(text) => "'{text}' isn't an obstacle's number, such as 3, or a list, such as 3,7"
-    :fork(kind) => "a {kind else "tunnel or a ramp"} forks here; draw it one character thick"
-    :two_crossings => "{explain(:fork(none))}, with no character in two crossings"
+    :fork(could_be) => "a {shared_title(could_be)} forks here; draw it one character thick"
+    :two_crossings => "{explain(:fork([:tunnel]))}, with no character in two crossings"
     :cut_by_ramp => "a tunnel has to run straight under the ramp and out on the other side"
-    :clash(kind, other_kind) => "a {kind} and a {other_kind} cross here, so move them apart"
-    :ring(kind) => "this {kind else "shape"} is a closed ring, with no way in"
+    :clash(kind, other) => "a {kind.title} and a {other.title} cross here, so move them apart"
+    :ring([:tunnel | :ramp]) => "this shape is a closed ring, with no way in"
+    :ring(could_be) => "this {title(could_be)} is a closed ring, with no way in"
     :too_short(kind) => {
-      "a {kind else "tunnel or a ramp"} needs two characters, to show which way it runs"
+      "a {shared_title([kind])} needs two characters, to show which way it runs"
     }
-    :bent(kind) => "a {kind else "ramp"} bends here, but has to be straight"
+    :bent(kind) => "a {kind.title} bends here, but has to be straight"
     :no_letter => "a seesaw or long jump needs an S or an L, at the end where the dog enters"
-    :second_letter(kind) => "a {kind} has a second letter here, but needs just one, at an end"
-    :letter_inside(kind) => "a {kind} needs its letter at an end, where the dog enters"
+    :second_letter(could_be) => {
+      "a {title(could_be)} has a second letter here, but needs just one, at an end"
+    }
+    :letter_inside(kind) => "a {kind.title} needs its letter at an end, where the dog enters"
     :off_middle(kind, letter) => {
-      "a {kind}'s {letter} has to be the very middle of exactly one bar, as in -{letter}-"
+      "a {kind.title}'s {letter} has to be the very middle of exactly one bar, as in -{letter}-"
     }
     :stray(label) => "{label} isn't beside an obstacle"
     :ambiguous(label, obstacles) => "{label} could belong to {obstacles.join(" or ")}"
@@ -86,6 +101,6 @@ fn explain(mistake: Mistake) -> Text {
     :no_way_in(number) => "another obstacle blocks the way into number {number}"
     :no_way_out(number) => "another obstacle blocks the way out of number {number}"
     :walled_off(number) => "the dog can't get from number {number} to number {number + 1}"
-    :one_way(number, kind) => "number {number} is a {kind}, which can't be taken backwards"
+    :one_way(number, kind) => "number {number} is a {kind.title}, which can't be taken backwards"
   }
 }

@@ -74,15 +74,15 @@ fn Layout.connected_cells(self, start: Cell) -> List<Cell> {
 }
 
 // Puts the cells of one shape in order, from one of its ends to the other.
-fn Layout.follow(self, cells: [Cell], name: Text?) -> List<Cell> {
+fn Layout.follow(self, cells: [Cell]) -> List<Cell> {
   stroke = @strokes[cells[0]]
   for cell in cells {
     if @crossings.has_two_at(cell) { fail Problem { cell, mistake: :two_crossings } }
-    if @onward(stroke, cell).size > 2 { fail Problem { cell, mistake: :fork(name) } }
+    if @onward(stroke, cell).size > 2 { fail Problem { cell, mistake: :fork(@could_be(cells)) } }
   }
 
   end = cells.first_where(cell => @onward(stroke, cell).size < 2)
-    else fail Problem { cell: cells[0], mistake: :ring(name) }
+    else fail Problem { cell: cells[0], mistake: :ring(@could_be(cells)) }
   var chain: List<Cell> = [end], previous = end, current = end
   while @onward(stroke, current).filter(cell => cell != previous) is [next] {
     chain.push(next)
@@ -93,31 +93,32 @@ fn Layout.follow(self, cells: [Cell], name: Text?) -> List<Cell> {
   chain
 }
 
-// Returns what a mistake in this shape calls it.
-fn name_of(symbols: Map<Cell, Symbol>, shape: [Cell]) -> Text? {
-  match symbols[shape[0]] {
-    :weave => "weave"
-    :plank | :seesaw | :long_jump => letters.plank_name(symbols, shape)
-    else => none
+// Returns the kinds that a chain may have been meant as.
+fn Layout.could_be(self, chain: [Cell]) -> List<Kind> {
+  match @strokes[chain[0]] {
+    :tunnel => [:tunnel]
+    :ramp => [:ramp]
+    :weave => [:weave]
+    :plank => letters.kinds_of_planks(@symbols, chain)
+    else => panic("a bar can't fork or close")
   }
 }
 
 fn Layout.obstacle_of(self, shape: [Cell]) -> Obstacle {
   claim if succeeds { has_letter_in_front(result, @symbols) }
 
-  name = name_of(@symbols, shape)
-  cells = @follow(shape, name)
+  cells = @follow(shape)
   match @strokes[cells[0]] {
     :level_bar => bar_obstacle(@symbols, cells, across: Point { x: 0, y: 4 })
     :upright_bar => bar_obstacle(@symbols, cells, across: Point { x: 2, y: 0 })
     :rising_bar => bar_obstacle(@symbols, cells, across: Point { x: 2, y: 1 })
     :falling_bar => bar_obstacle(@symbols, cells, across: Point { x: 2, y: -1 })
     :tunnel => Obstacle {
-      ..chain_obstacle(:tunnel, cells, name),
+      ..chain_obstacle(:tunnel, cells),
       cells: cells.filter(cell => @symbols[cell] is :tunnel),
     }
-    :ramp => chain_obstacle(:ramp, cells, name)
-    :weave => chain_obstacle(:weave, cells, name)
+    :ramp => chain_obstacle(:ramp, cells)
+    :weave => chain_obstacle(:weave, cells)
     :plank | :seesaw | :long_jump => one_way_obstacle(@symbols, cells)
     :tyre | :wall => fail letters.off_middle(@symbols, cells[0])
     :ground => panic("ground isn't a shape")
@@ -129,7 +130,7 @@ fn one_way_obstacle(symbols: Map<Cell, Symbol>, cells: [Cell]) -> Obstacle {
   claim if succeeds { has_letter_in_front(result, symbols) }
 
   onward = letters.from_letter(symbols, cells)
-  chain_obstacle(letters.kind_of(symbols[onward[0]]), onward, letters.plank_name(symbols, cells))
+  chain_obstacle(letters.kind_of(symbols[onward[0]]), onward)
 }
 
 // `across` is at right angles to the bar, and reaches from its middle into the next cell.
@@ -144,10 +145,10 @@ fn bar_obstacle(symbols: Map<Cell, Symbol>, cells: [Cell], across: Point) -> Obs
   }
 }
 
-fn chain_obstacle(kind: Kind, cells: [Cell], name: Text?) -> Obstacle {
-  if cells.size < 2 { fail Problem { cell: cells[0], mistake: :too_short(name) } }
+fn chain_obstacle(kind: Kind, cells: [Cell]) -> Obstacle {
+  if cells.size < 2 { fail Problem { cell: cells[0], mistake: :too_short(kind) } }
   if kind is not :tunnel and first_bend(cells) is some(bend) {
-    fail Problem { cell: bend, mistake: :bent(name) }
+    fail Problem { cell: bend, mistake: :bent(kind) }
   }
 
   Obstacle {

@@ -99,3 +99,15 @@ test "a winding tunnel is followed from mouth to mouth, and each faces the way t
     expect_mouth(entrance, inward[0], inner: inward[1])
   }
 }
+
+test "a tunnel and a ramp get the same messages, and planks with no clear letter get both names" {
+  (symbol, fork, ring) = each(
+    ("o", "tunnel or a ramp", "shape"),
+    ("#", "tunnel or a ramp", "shape"),
+    ("=", "seesaw or long jump", "seesaw or long jump"),
+  )
+  expect messages(recognized, "???   ??\n ?    ??".replace("?", symbol)) == [
+    "line 1, column 2: a {fork} forks here; draw it one character thick",
+    "line 1, column 7: this {ring} is a closed ring, with no way in",
+  ]
+}
