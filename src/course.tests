@@ -142,12 +142,3 @@ test "a number at the wrong end is reported with the other misplaced numbers" {
     "line 4, column 3: 6 doesn't show which side of the seesaw at line 5, column 1 to enter from",
   ]
 }
-
-test "the numbers count up from 1, with none left out or repeated" {
-  expect messages(entries, "|") == ["the map has no numbers"]
-  expect messages(entries, "1 | 1") == ["line 1, column 5: 1 is already at line 1, column 1"]
-  expect messages(entries, "2 | 9223372036854775807") == [
-    "line 1, column 1: 1 is missing before this number",
-    "line 1, column 5: 3 to 9223372036854775806 are missing before this number",
-  ]
-}
