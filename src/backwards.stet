@@ -6,11 +6,12 @@
 // Every length is the forward walk's, the whole one included. The same floats could round the other
 // way if they were added up from the finish. The routes, the turns and the traps depend on which
 // way the dog faces, so those are found afresh.
-import ./course { Course, Visit }
+import ./course { Course }
 import ./problems { BadMap, Problem, fail_if_any }
 import ./ring { Ring }
 import ./traps
 import ./turns
+import ./visits { Visit }
 import ./walk { Leg, Step, Walk, follows_the_rules, leads_on, warns_rightly }
 
 // The visit isn't to an obstacle that's entered only at its letter.

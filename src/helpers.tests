@@ -12,6 +12,14 @@ pub fn recognized(text: Str) -> List<Obstacle> { shapes.recognize(sheet.read(tex
 
 pub fn course_of(text: Str) -> Course { course.read(sheet.read(text)) }
 
+// Describes each visit by its obstacle's position, and the gate where it begins.
+pub fn entries(text: Str) -> List<(Int, Int, Int)> {
+  numbered = course_of(text)
+  numbered.visits.map(
+    visit => (Int(visit.obstacle), numbered.way_in(visit).gate.x, numbered.way_in(visit).gate.y)
+  )
+}
+
 pub fn walked(text: Str) -> (Course, List<Step>) {
   numbered = course_of(text)
   (numbered, walk.of(numbered).steps)

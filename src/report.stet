@@ -1,9 +1,10 @@
 // Puts a walk into words.
 import unicode
-import ./course { Course, Visit }
+import ./course { Course }
 import ./geometry { Point }
 import ./traps { Trap }
 import ./turns { Turn }
+import ./visits { Visit }
 import ./walk { Leg, Step, Walk }
 
 // Names the direction of a step as on a compass, with north at the top of the map. Every slanted

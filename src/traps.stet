@@ -1,8 +1,8 @@
 // Finds the wrong entrances that a dog sees straight ahead as it leaves an obstacle.
-import ./course { Visit }
 import ./geometry { Point, distance_squared, meters }
 import ./obstacles { Entrance, Kind, Obstacle, Side }
 import ./ring { Ring, has_opening, is_unblocked, misses_all }
+import ./visits { Visit }
 
 // `visit` is the one that the dog would make by mistake. `lure` is the place that tempts it, which
 // is that visit's entrance or one character of its bar, and `meters` is how far off that is.

@@ -1,11 +1,12 @@
 // Joins a course's visits into the dog's whole path.
-import ./course { Course, Visit }
+import ./course { Course }
 import ./geometry { Point, line_meters }
 import ./problems { BadMap, Problem, fail_if_any }
 import ./ring { Ring, is_unblocked }
 import ./routes { joins }
 import ./traps { Trap, are_the_traps }
 import ./turns { Turn }
+import ./visits { Visit }
 
 // `line` runs from where one obstacle ends to where the next begins.
 pub data Route { line: List<Point>, turns: List<Turn> }
