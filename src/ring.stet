@@ -15,34 +15,6 @@ pub type Ring {
     every cell in obstacle.cells { @owners.get(cell) == at }
   }
 
-pub spec fn misses(a: Point, b: Point, obstacle: Obstacle) -> Bool {
-  every cell in obstacle.cells { not touches(a, b, cell) }
-}
-
-pub spec fn misses_all(a: Point, b: Point, obstacles: [Obstacle]) -> Bool {
-  every obstacle in obstacles { misses(a, b, obstacle) }
-}
-
-// No obstacle is on the gate, and none but `obstacles[owner]` is between the gate and the entrance.
-pub spec fn is_unblocked(entrance: Entrance, owner: Int, obstacles: [Obstacle]) -> Bool {
-  misses_all(entrance.gate, entrance.gate, obstacles) and every at, obstacle in obstacles {
-    at == owner or misses(entrance.gate, entrance.point, obstacle)
-  }
-}
-
-// A slanted end is a corner where four cells meet: its own, its gate's and one on each side. This
-// is the middle of one of those two. For an end that isn't slanted, it's the gate or its own cell.
-spec fn is_side_of(side: Point, end: Entrance) -> Bool {
-  side.x == end.gate.x and side.y + end.gate.y == 2 * end.point.y
-    or side.y == end.gate.y and side.x + end.gate.x == 2 * end.point.x
-}
-
-// Nothing is straight in front of this end of a chain, and at least one of its sides is free.
-pub spec fn has_opening(end: Entrance, obstacles: [Obstacle]) -> Bool {
-  misses_all(end.gate, end.gate, obstacles)
-    and any side: Point { is_side_of(side, end) and misses_all(side, side, obstacles) }
-}
-
 pub fn Ring.new(obstacles: [Obstacle]) -> Ring {
   claim result.obstacles == obstacles
 
@@ -70,6 +42,14 @@ pub fn Ring.new(obstacles: [Obstacle]) -> Ring {
   Ring { owners, corners: corners.keys(), obstacles: proof_only(obstacles) }
 }
 
+pub spec fn misses(a: Point, b: Point, obstacle: Obstacle) -> Bool {
+  every cell in obstacle.cells { not touches(a, b, cell) }
+}
+
+pub spec fn misses_all(a: Point, b: Point, obstacles: [Obstacle]) -> Bool {
+  every obstacle in obstacles { misses(a, b, obstacle) }
+}
+
 // Whether the straight line from a to b touches no obstacle.
 pub fn Ring.is_clear(self, a: Point, b: Point) -> Bool {
   claim result == misses_all(a, b, @obstacles)
@@ -77,9 +57,17 @@ pub fn Ring.is_clear(self, a: Point, b: Point) -> Bool {
   not any_cell_along(a, b, cell => @owners.has(cell))
 }
 
+// No obstacle is on the gate, and none but `obstacles[owner]` is between the gate and the entrance.
+pub spec fn fully_open(entrance: Entrance, owner: Int, obstacles: [Obstacle]) -> Bool {
+  misses_all(entrance.gate, entrance.gate, obstacles) and every at, obstacle in obstacles {
+    at == owner or misses(entrance.gate, entrance.point, obstacle)
+  }
+}
+
 // Whether a dog can stand at the entrance's gate, and pass from there into the obstacle at `at`.
-pub fn Ring.is_open(self, entrance: Entrance, at: Size) -> Bool {
-  claim result == is_unblocked(entrance, at, @obstacles)
+// That's needed of each way in or out that a course uses, and of a bar that's to be a trap.
+pub fn Ring.is_fully_open(self, entrance: Entrance, at: Size) -> Bool {
+  claim result == fully_open(entrance, at, @obstacles)
 
   @is_clear(entrance.gate, entrance.gate)
     and not any_cell_along(
@@ -89,10 +77,23 @@ pub fn Ring.is_open(self, entrance: Entrance, at: Size) -> Bool {
     )
 }
 
-// Whether a dog sees a way into this end of a chain. That takes less than `is_open` does, since a
-// slanted end can be touched on one side.
-pub fn Ring.looks_open(self, end: Entrance) -> Bool {
-  claim result == has_opening(end, @obstacles)
+// A slanted end is a corner where four cells meet: its own, its gate's and one on each side. This
+// is the middle of one of those two. For an end that isn't slanted, it's the gate or its own cell.
+spec fn is_side_of(side: Point, end: Entrance) -> Bool {
+  side.x == end.gate.x and side.y + end.gate.y == 2 * end.point.y
+    or side.y == end.gate.y and side.x + end.gate.x == 2 * end.point.x
+}
+
+// Nothing is straight in front of this end of a chain, and at least one of its sides is free.
+pub spec fn partly_open(end: Entrance, obstacles: [Obstacle]) -> Bool {
+  misses_all(end.gate, end.gate, obstacles)
+    and any side: Point { is_side_of(side, end) and misses_all(side, side, obstacles) }
+}
+
+// Whether a dog sees a way into this end of a chain, which is enough for it to be a trap. A slanted
+// end that's touched on one side is partly open, but not fully.
+pub fn Ring.is_partly_open(self, end: Entrance) -> Bool {
+  claim result == partly_open(end, @obstacles)
 
   inside = end.point.minus(end.outward())
   (one_side, other_side) = (Point { ..end.gate, y: inside.y }, Point { ..end.gate, x: inside.x })

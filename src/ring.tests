@@ -13,6 +13,6 @@ test "there's no gap between the characters of a slanted shape" {
 
 test "an entrance is shut by an obstacle in front of it, or across its corner" {
   found = recognized(each("ooox\n   x", "o\n o|"))
-  expect Ring(found).is_open(found[0].front, 0)
-  expect not Ring(found).is_open(found[0].back, 0)
+  expect Ring(found).is_fully_open(found[0].front, 0)
+  expect not Ring(found).is_fully_open(found[0].back, 0)
 }

@@ -1,7 +1,7 @@
 // Finds the wrong entrances that a dog sees straight ahead as it leaves an obstacle.
 import ./geometry { Point, distance_squared, meters }
-import ./obstacles { Entrance, Kind, Obstacle, Side }
-import ./ring { Ring, has_opening, is_unblocked, misses_all }
+import ./obstacles { Entrance, Obstacle, Side }
+import ./ring { Ring, fully_open, misses_all, partly_open }
 import ./visits { Visit }
 
 // `visit` is the one that the dog would make by mistake. `lure` is the place that tempts it, which
@@ -33,9 +33,9 @@ spec fn tempts(entrance: Entrance, owner: Int, obstacles: [Obstacle], way_out: E
   is_end = obstacles.get(owner) is some(obstacle) and obstacle.kind is not :jump | :tyre | :wall
   lies_ahead(way_out, entrance)
     and (if is_end {
-      has_opening(entrance, obstacles)
+      partly_open(entrance, obstacles)
     } else {
-      is_unblocked(entrance, owner, obstacles)
+      fully_open(entrance, owner, obstacles)
     })
     and misses_all(way_out.gate, entrance.gate, obstacles)
 }
@@ -140,14 +140,19 @@ fn is_ahead(way_out: Entrance, entrance: Entrance) -> Bool {
     and entrance.outward().dot(offset) < 0
 }
 
-fn is_tempting(ring: Ring, way_out: Entrance, entrance: Entrance, owner: Size, kind: Kind) -> Bool {
-  claim if owner < ring.obstacles.size and ring.obstacles[owner].kind == kind {
-    result == tempts(entrance, owner, ring.obstacles, way_out)
-  }
+fn is_in_sight(ring: Ring, way_out: Entrance, entrance: Entrance) -> Bool {
+  claim result
+    == (lies_ahead(way_out, entrance) and misses_all(way_out.gate, entrance.gate, ring.obstacles))
 
-  is_ahead(way_out, entrance)
-    and (if kind.is_bar { ring.is_open(entrance, owner) } else { ring.looks_open(entrance) })
-    and ring.is_clear(way_out.gate, entrance.gate)
+  is_ahead(way_out, entrance) and ring.is_clear(way_out.gate, entrance.gate)
+}
+
+fn is_tempting_end(ring: Ring, way_out: Entrance, end: Entrance) -> Bool {
+  is_in_sight(ring, way_out, end) and ring.is_partly_open(end)
+}
+
+fn is_tempting_bar(ring: Ring, way_out: Entrance, part: Entrance, owner: Size) -> Bool {
+  is_in_sight(ring, way_out, part) and ring.is_fully_open(part, owner)
 }
 
 // Returns the place that tempts the dog to make this visit, if any does.
@@ -164,14 +169,16 @@ fn find_lure(ring: Ring, obstacles: [Obstacle], way_out: Entrance, visit: Visit)
   // A seesaw's far end is up in the air.
   if obstacle.kind is :seesaw and visit.side is :back { return none }
   middle = obstacle.entrance(visit.side)
-  if is_tempting(ring, way_out, middle, visit.obstacle, obstacle.kind) { return middle }
+  if not obstacle.kind.is_bar {
+    return if is_tempting_end(ring, way_out, middle) { middle } else { none }
+  }
+
+  if is_tempting_bar(ring, way_out, middle, visit.obstacle) { return middle }
 
   // A tyre tempts the dog only at its `@`, which is the middle.
-  if obstacle.kind is not :jump | :wall { return none }
+  if obstacle.kind is :tyre { return none }
   obstacle.cells
-    .filter(
-      cell => is_tempting(ring, way_out, middle.moved_to(cell), visit.obstacle, obstacle.kind)
-    )
+    .filter(cell => is_tempting_bar(ring, way_out, middle.moved_to(cell), visit.obstacle))
     .min_by(cell => (farness(way_out, cell.center()), cell))
     .map(cell => middle.moved_to(cell))
 }

@@ -2,7 +2,7 @@
 import ./course { Course }
 import ./geometry { Point, line_meters }
 import ./problems { BadMap, Problem, fail_if_any }
-import ./ring { Ring, is_unblocked }
+import ./ring { Ring, fully_open }
 import ./routes { joins }
 import ./traps { Trap, are_the_traps }
 import ./turns { Turn }
@@ -36,8 +36,8 @@ pub spec fn warns_rightly(course: Course, step: Step, following: Visit?) -> Bool
 // Neither the way in nor the way out is blocked by another obstacle.
 spec fn is_passable(course: Course, visit: Visit) -> Bool {
   obstacle = course.obstacles.get(visit.obstacle) else return false
-  is_unblocked(obstacle.front, visit.obstacle, course.obstacles)
-    and is_unblocked(obstacle.back, visit.obstacle, course.obstacles)
+  fully_open(obstacle.front, visit.obstacle, course.obstacles)
+    and fully_open(obstacle.back, visit.obstacle, course.obstacles)
 }
 
 // The line goes from one visit's way out to its gate, from there to the next one's gate without
@@ -128,11 +128,11 @@ fn check_entrances(course: Course, ring: Ring) {
       == every done in 0..at { is_passable(course, course.visits[done]) }
 
     cell = course.obstacles[visit.obstacle].top_left()
-    if not ring.is_open(course.way_in(visit), visit.obstacle) {
+    if not ring.is_fully_open(course.way_in(visit), visit.obstacle) {
       problems.push(Problem { cell, mistake: :no_way_in(at + 1) })
     }
 
-    if not ring.is_open(course.way_out(visit), visit.obstacle) {
+    if not ring.is_fully_open(course.way_out(visit), visit.obstacle) {
       problems.push(Problem { cell, mistake: :no_way_out(at + 1) })
     }
   }
