@@ -197,7 +197,9 @@ fn nearest_first(traps: [Trap], way_out: Entrance) -> List<Trap> {
 pub fn ahead_of(ring: Ring, obstacles: [Obstacle], way_out: Entrance, next: Visit) -> List<Trap> {
   proved require ring.obstacles == obstacles
 
-  // The right entrance is never called a trap, and nor is a place that isn't ahead.
+  // The right entrance is never called a trap, and nor is a place that isn't ahead. The next claim
+  // implies this one today. It stays because it doesn't go through `is_trap`, so it would still
+  // catch a wrong rule that was written both there and in the code.
   claim every trap in result {
     trap.visit != next and trap.visit.obstacle < obstacles.size and lies_ahead(way_out, trap.lure)
   }

@@ -99,11 +99,6 @@ fn step(course: Course, ring: Ring, at: Size) -> Step {
 
   claim if succeeds { leads_on(course, result, course.visits.get(at + 1)) }
 
-  // The visit that comes next on the course is never among the traps.
-  claim if succeeds and result.leg is some(onward) {
-    every trap in onward.traps { trap.visit != course.visits[at + 1] }
-  }
-
   (number, visit) = (at + 1, course.visits[at])
   through = course.line_through(visit)
   var leg: Leg? = none
