@@ -35,15 +35,14 @@
   it. So no bar has two letters. If it's also off the middle of a second bar that runs through it,
   it cuts that one into two jumps.
 - A shape that has a mistake of its own isn't an obstacle yet. So a bent ramp joins no tunnel, and
-  nothing is reported for facing such a shape or for crossing it between characters.
+  nothing is reported for facing such a shape or for clashing with it.
 - A character that's in two crossings is reported as a fork. So a tunnel needs two `o` between two
   ramps, and two tunnels that pass under side by side need two characters' room between them.
 - A tunnel whose two mouths meet under a ramp is refused as a closed ring.
-- Two obstacles that cross between characters are reported once for each place. A tunnel's slanted
-  step to or from the `#` that it runs under counts. Touching at a corner doesn't.
+- A clash is reported once for each place. A tunnel's slanted step to or from the `#` that it runs
+  under can clash with a third obstacle. Touching at a corner isn't a clash.
 
 ### Numbers
-- The numbers have to run from 1, with none missing or repeated.
 - A number shows a side only if it passes each of these checks. Any other is reported, such as one
   that's in line with a bar, or halfway along a long tunnel. It doesn't have to be at a mouth.
   - Its first and last characters are both nearer to where the dog lines up on that side than to
@@ -85,8 +84,8 @@
 - A course is refused if another obstacle blocks a way in or out that it uses, or walls off a leg.
 - Mistakes are placed in the map as it was typed, and are reported a stage at a time:
   1. the characters
-  2. the shapes, including each mouth that's left facing a ramp, even at the ramp's end, and the
-     obstacles that cross between characters
+  2. the shapes, including each mouth that's left facing a ramp, even at the ramp's end, and each
+     clash
   3. where the numbers are, including each that shows the wrong end of a seesaw or a long jump
   4. the order of the numbers
   5. blocked entrances

@@ -1,6 +1,7 @@
 // Checks the sample courses, and that README.md shows them as they are.
 import ./main { printed }
 
+const first: [u8] = embed "../examples/first.txt"
 const sample: [u8] = embed "../examples/tisdag.txt"
 const every_kind: [u8] = embed "../examples/klass3.txt"
 const readme: [u8] = embed "../README.md"
@@ -10,10 +11,16 @@ fn indented(text: Str) -> Text {
 }
 
 test "README.md shows each sample, and its walk as it's printed" {
-  for map in [sample.utf8_lossy(), every_kind.utf8_lossy()] {
+  for map in [first.utf8_lossy(), sample.utf8_lossy(), every_kind.utf8_lossy()] {
     expect readme.contains(indented(map))
     expect readme.contains(indented(printed(map)))
   }
+}
+
+test "README.md shows a backward walk as it's printed" {
+  map = "   |        3 |         4 |\n\n\n1 |         2 |"
+  expect readme.contains(indented(map))
+  expect readme.contains(indented(printed(map, reverse: true)))
 }
 
 test "a course can have every kind of obstacle" {

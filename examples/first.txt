@@ -1,0 +1,3 @@
+1 |       2 oooo
+               o
+      | 3    ooo
