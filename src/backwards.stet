@@ -26,9 +26,6 @@ pub fn refuse_one_way(course: Course) {
 
   var problems = List<Problem>()
   for at, visit in course.visits {
-    invariant problems.is_empty()
-      == every done in 0..at { is_reversible(course, course.visits[done]) }
-
     obstacle = course.obstacles[visit.obstacle]
     if obstacle.kind.is_one_way {
       problems.push(Problem { cell: obstacle.top_left(), mistake: :one_way(at + 1, obstacle.kind) })

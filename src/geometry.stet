@@ -172,11 +172,11 @@ pub proof fn every_point_counts(a: Point, b: Point, part: Int, whole: Int, cell:
   prove min(a.x, b.x) * whole <= x <= max(a.x, b.x) * whole
   prove min(a.y, b.y) * whole <= y <= max(a.y, b.y) * whole
   prove min(a.x, b.x) - 1 <= 2 * cell.column <= max(a.x, b.x) + 1
-  prove min(a.y, b.y) - 2 <= 4 * cell.row <= max(a.y, b.y) + 2
+  prove min(a.y, b.y) - 2 <= 4 * cell.row <= max(a.y, b.y) + 2  // The same holds down the map.
 
   // The point is on the line, so the cell's center is no further off it than off the point.
   prove off * whole == across * off_y - down * off_x
-  prove off_x.abs() <= whole and off_y.abs() <= 2 * whole
+  prove off_x.abs() <= whole and off_y.abs() <= 2 * whole  // The cell holds the point.
   prove (across * off_y).abs() == across.abs() * off_y.abs()
   prove (across * off_y).abs() <= 2 * across.abs() * whole
   prove (down * off_x).abs() == down.abs() * off_x.abs()

@@ -27,6 +27,8 @@ fn total_meters(steps: [Step]) -> F64 { steps.sum(step => step.meters()) }
 
 // Every step but the last has a leg, whose traps are those that the dog sees from its way out.
 pub spec fn warns_rightly(course: Course, step: Step, following: Visit?) -> Bool {
+  opaque
+
   next = following else return step.leg is none
   obstacle = course.obstacles.get(step.visit.obstacle) else return false
   way_out = if step.visit.side is :front { obstacle.back } else { obstacle.front }
@@ -55,6 +57,8 @@ spec fn leads_between(line: [Point], course: Course, visit: Visit, next: Visit) 
 
 // The leg has a route, and each that it has leads on to the next visit.
 pub spec fn leads_on(course: Course, step: Step, following: Visit?) -> Bool {
+  opaque
+
   next = following else return step.leg is none
   step.leg is some(leg)
     and leg.routes.size > 0
@@ -87,6 +91,10 @@ pub fn of(course: Course) -> Walk {
   ring = Ring(course.obstacles)
   check_entrances(course, ring)
   steps = List.filled_by(course.visits.size, at => step(course, ring, at))
+
+  // So the visit that each leg was found for is the next step's.
+  prove every at in 0..steps.size { steps[at].visit == course.visits[at] }
+
   Walk { meters: total_meters(steps), steps }
 }
 
